@@ -1,0 +1,38 @@
+// Runs a caller's command.
+import exec
+import system
+import unix
+import ./request { Request }
+
+// How long the processes that a command started may outlast it, as a `tee` of its log does.
+const straggler_time = 2s
+
+// Returns why the command failed, or none if it and all that it started have ended well.
+pub fn run(request: Request, draft: Path) -> Text? {
+  options = exec.Start {
+    error: :same_as_output,
+    // A tree ends with this program, however that's killed, and nothing in it outlasts the run.
+    group: :tree(straggler_time),
+    env: [exec.Variable { name: "BUILD_ONCE_OUT", value: draft.display() }],
+  }
+
+  command = exec.any_program(request.program, request.arguments)
+  ran = exec.run_streaming(command, options, on_output: show) catch e { return describe(e) }
+  match ran.status {
+    :exited(0) => none
+    :exited(code) => "the command exited with {code}"
+    :killed(signal) => "the command was killed by signal {signal}"
+    else => panic("a run fails unless its command ended by itself")
+  }
+}
+
+// Standard output is kept for the path. If nobody can see the messages, the build still goes on.
+fn show(printed: [u8]) { _ = Stderr.write(printed) }
+
+fn describe(e: exec.RunError) -> Text {
+  if e.reason is :output_incomplete {
+    return "the command left a process running, which may not have finished the output"
+  }
+
+  "can't run {e}"
+}

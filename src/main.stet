@@ -1,0 +1,51 @@
+// build-once lets simultaneous scripts ask for the same generated file.
+import io
+import settings
+import system
+import ./build
+import ./request { Request }
+import ./store { Store }
+
+const usage = """
+  usage: build-once NAME -- COMMAND [ARGUMENT...]
+
+  Prints the path of the file NAME, once COMMAND has written it to $BUILD_ONCE_OUT.
+  Outputs are kept in $BUILD_ONCE_DIR, or else in ./.build-once.
+  """
+
+table Exit     | code: u8 {
+  build_failed | 1
+  trouble      | 2
+}
+
+fn report(exit: Exit, message: Str) -> u8 {
+  io.report(exit.code, "build-once: {system.unquoted_line(message)}")
+}
+
+fn answer(wanted: Request) {
+  store = Store.open(settings.path("BUILD_ONCE_DIR") else ".build-once")
+  path = build.obtain(store, wanted)
+  io.write_stdout(system.raw_name_bytes("{path.display()}\n"))
+}
+
+fn main() -> u8 {
+  words = Env.args().map(word => "{word}")
+  if words is ["--help" | "-h"] {
+    Console.print(usage)
+    return 0
+  }
+
+  wanted = request.parse(words) catch mistake {
+    return report(:trouble, "{mistake.message} (see --help)")
+  }
+
+  answer(wanted) catch e {
+    return match e {
+      build.Failure(failure) => report(:build_failed, "{wanted.name} failed: {failure.reason}")
+      io.Error(error) => report(:trouble, "{error}")
+      settings.Invalid(error) => report(:trouble, "{error}")
+    }
+  }
+
+  0
+}

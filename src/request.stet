@@ -1,0 +1,38 @@
+// What a caller asks for, as its command line says.
+import system
+
+// An output's name, which is also the name of its file.
+pub type Name = Text where is_file_name(it)
+
+pub data Request { name: Name, program: Text, arguments: List<Text> }
+
+pub table Mistake | message: Str {
+  no_name         | "the output needs a name"
+  bad_name        | "the output's name has to be a file name, with no slash and no dash at its start"
+  no_command      | "a command is needed, after --"
+}
+
+// A name that starts with a dash is far more likely to be a mistyped option.
+fn is_file_name(text: Str) -> Bool {
+  system.FileName.of(text) is not none and not text.starts_with("-")
+}
+
+// Reads `NAME -- COMMAND [ARGUMENT...]`.
+pub fn parse(words: [Text]) -> Request {
+  dashes = words.find("--") else fail Mistake.no_command
+  [name] = words[..dashes] else fail Mistake.no_name
+  program = words.get(dashes + 1) else fail Mistake.no_command
+  Request {
+    name: Name.of(name) else fail Mistake.bad_name,
+    program,
+    arguments: copy words[dashes + 2..],
+  }
+}
+
+expect parse(["a", "--", "git", "log", "--", "x"])
+  == Request { name: "a", program: "git", arguments: ["log", "--", "x"] }
+
+expect parse(["--", "true"]) fails Mistake.no_name
+expect parse([each("", ".", "..", "a/b", "-v"), "--", "true"]) fails Mistake.bad_name
+expect parse(["a", "true"]) fails Mistake.no_command
+expect parse(["a", "--"]) fails Mistake.no_command

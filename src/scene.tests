@@ -1,0 +1,45 @@
+// A simulated machine for the real main, and `steps`, a program that stands in for build scripts.
+import io
+import system
+import tasks
+import server/scenarios { CommandResult, read_file }
+import ./main
+
+pub fn with_tool(scene: fn()) {
+  scenarios.run(main.main, autostart: false, other_programs: run_program, scene)
+}
+
+// The contents of the file whose path a successful call printed.
+pub fn received(call: CommandResult) -> Text? {
+  if call.exit_code != 0 { return none }
+  read_file(try call.stdout.strip_suffix("\n"))
+}
+
+// The marks that `mark:` steps have left, in order.
+pub fn marks() -> Text { read_file("marks") else "" }
+
+fn run_program(_name: Str) -> u8 {
+  run_steps() catch e { io.report(99, "steps: {e}") }
+}
+
+// Each argument is a step, such as `write:hello`.
+fn run_steps() -> u8 {
+  out: Path = "{Env.get("BUILD_ONCE_OUT") else panic("steps only runs in a build")}"
+  for step in Env.args() {
+    (verb, some(value)) = step.cut(':') else panic("a step has a colon")
+    match verb {
+      "write" => append(out, value)
+      "mark" => append("marks", value)
+      "say" => Console.print(value)
+      "sleep" => _ = tasks.sleep(1s * number(value))
+      "exit" => return u8(number(value))
+      else => panic("there's no such step")
+    }
+  }
+
+  0
+}
+
+fn append(path: Path, text: Str) { io.open_to_write(path, durable: false).add(text) }
+
+fn number(text: Str) -> Int { text.to_int() else panic("the step takes a number") }

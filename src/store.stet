@@ -1,0 +1,44 @@
+// The folder that callers share.
+//
+//   done/KEY/NAME         A finished output. It arrives by a rename, and is never replaced.
+//   work/NAME/ID/NAME     A draft, which a command is writing.
+import codec
+import io
+import system
+import ./recipe { Key }
+import ./request { Name }
+
+// The root is absolute, so that the paths in it work from any folder.
+pub type Store { pub readonly root: Path }
+
+pub fn Store.open(folder: Path) -> Store {
+  io.make_folders(folder)
+  Store { root: system.any_path(io.real_path(folder)) }
+}
+
+pub fn Store.finished(self, key: Key, name: Name) -> Path { "{@root}/done/{key}/{name}" }
+
+pub fn Store.has_finished(self, key: Key, name: Name) -> Bool { io.exists(@finished(key, name)) }
+
+// Returns a path for a command to write to. It has never been used, so a process that survives from
+// an earlier build can't write there.
+pub fn Store.new_draft(self, name: Name) -> Path {
+  folder: Path = "{@root}/work/{name}/{unique_id()}"
+  io.make_folders(folder, durable: false)
+  "{folder}/{name}"
+}
+
+// A draft that can't be removed only wastes space, which is no reason to fail a build.
+pub fn Store.discard_drafts(self, name: Name) {
+  io.remove_tree("{@root}/work/{name}", durable: false) catch e {
+    Log.line("build-once: can't remove a draft: {e}")
+  }
+}
+
+// The rename syncs the draft first, so not even a power cut leaves a part of it as finished.
+pub fn Store.publish(self, draft: Path, key: Key, name: Name) {
+  io.make_folders("{@root}/done/{key}")
+  io.rename(draft, @finished(key, name))
+}
+
+fn unique_id() -> Text { codec.hex(Random.bytes(16)) }

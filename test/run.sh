@@ -1,0 +1,38 @@
+#!/bin/sh
+# One caller at a time, with real commands.
+set -eu
+. "$(dirname "$0")/helpers.sh"
+
+hello='echo ran >> runs; echo hello > "$BUILD_ONCE_OUT"'
+expect_exit 0 build-once a.txt -- sh -c "$hello"
+path=$(cat out)
+expect_same "$(cd /; cat "$path")" hello
+expect_same "$(build-once a.txt -- sh -c "$hello")" "$path"
+expect_same "$(cat runs)" ran
+
+# A name needn't be UTF-8, and may be as long as any file's.
+for name in "$(printf 'caf\351 x')" "$(printf '%0255d' 0)"; do
+  path=$(build-once "$name" -- sh -c "$hello")
+  expect_same "${path##*/}:$(cat "$path")" "$name:hello"
+done
+
+# An output can be the program that builds another.
+tool=$(build-once tool -- sh -c 'cd "${BUILD_ONCE_OUT%/*}"; printf "#!/bin/sh\n$0" > tool; chmod +x tool' "$hello")
+expect_same "$(cat "$(build-once made -- "$tool")")" hello
+
+expect_exit 1 build-once a -- no-such-program
+expect_text err 'no such file or folder'
+
+expect_exit 1 build-once a -- sh -c 'echo half > "$BUILD_ONCE_OUT"; kill -SEGV $$'
+expect_text err 'killed by signal 11'
+
+expect_exit 1 build-once a -- sh -c 'ln -s "$PWD/runs" "$BUILD_ONCE_OUT"'
+expect_text err 'regular file'
+
+# A process that's still writing when the command exits gets a moment to finish, and no more.
+late='exec > "$BUILD_ONCE_OUT" 2>&1; echo first; (sleep $0; echo second) &'
+expect_same "$(cat "$(build-once a -- sh -c "$late" 0.1)" | tr -d "\n")" firstsecond
+expect_exit 1 build-once a -- sh -c "$late" 60
+expect_text err 'left a process running'
+
+expect_same "$(ls .build-once/work)" ''
