@@ -7,9 +7,10 @@ import ./request { Request }
 import ./store { Store }
 
 const usage = """
-  usage: build-once NAME -- COMMAND [ARGUMENT...]
+  usage: build-once NAME [INPUT...] -- COMMAND [ARGUMENT...]
 
   Prints the path of the file NAME, once COMMAND has written it to $BUILD_ONCE_OUT.
+  It is built again if the command or the contents of an INPUT differ.
   Outputs are kept in $BUILD_ONCE_DIR, or else in ./.build-once.
   """
 

@@ -4,7 +4,7 @@ import system
 // An output's name, which is also the name of its file.
 pub type Name = Text where is_file_name(it)
 
-pub data Request { name: Name, program: Text, arguments: List<Text> }
+pub data Request { name: Name, inputs: List<Text>, program: Text, arguments: List<Text> }
 
 pub table Mistake | message: Str {
   no_name         | "the output needs a name"
@@ -17,20 +17,21 @@ fn is_file_name(text: Str) -> Bool {
   system.FileName.of(text) is not none and not text.starts_with("-")
 }
 
-// Reads `NAME -- COMMAND [ARGUMENT...]`.
+// Reads `NAME [INPUT...] -- COMMAND [ARGUMENT...]`.
 pub fn parse(words: [Text]) -> Request {
   dashes = words.find("--") else fail Mistake.no_command
-  [name] = words[..dashes] else fail Mistake.no_name
+  name = words[..dashes].first() else fail Mistake.no_name
   program = words.get(dashes + 1) else fail Mistake.no_command
   Request {
     name: Name.of(name) else fail Mistake.bad_name,
+    inputs: copy words[1..dashes],
     program,
     arguments: copy words[dashes + 2..],
   }
 }
 
-expect parse(["a", "--", "git", "log", "--", "x"])
-  == Request { name: "a", program: "git", arguments: ["log", "--", "x"] }
+expect parse(["a", "in", "--", "git", "log", "--", "x"])
+  == Request { name: "a", inputs: ["in"], program: "git", arguments: ["log", "--", "x"] }
 
 expect parse(["--", "true"]) fails Mistake.no_name
 expect parse([each("", ".", "..", "a/b", "-v"), "--", "true"]) fails Mistake.bad_name

@@ -6,7 +6,13 @@ import server/scenarios { CommandResult, read_file }
 import ./main
 
 pub fn with_tool(scene: fn()) {
-  scenarios.run(main.main, autostart: false, other_programs: run_program, scene)
+  scenarios.run(
+    main.main,
+    autostart: false,
+    files: [("in", "old")],
+    other_programs: run_program,
+    scene,
+  )
 }
 
 // The contents of the file whose path a successful call printed.
@@ -29,6 +35,7 @@ fn run_steps() -> u8 {
     (verb, some(value)) = step.cut(':') else panic("a step has a colon")
     match verb {
       "write" => append(out, value)
+      "copy" => append(out, io.read_text("./{value}"))
       "mark" => append("marks", value)
       "say" => Console.print(value)
       "sleep" => _ = tasks.sleep(1s * number(value))

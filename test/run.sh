@@ -36,3 +36,18 @@ expect_exit 1 build-once a -- sh -c "$late" 60
 expect_text err 'left a process running'
 
 expect_same "$(ls .build-once/work)" ''
+
+# An edit is noticed even if the contents and the modification time are put back.
+echo old > in
+expect_exit 1 build-once b in -- sh -c 'cp -p in kept; echo new > in; cp in "$BUILD_ONCE_OUT"; cp -p kept in'
+expect_text err 'the input in changed during the build'
+
+# So is a link that led elsewhere for a while.
+ln -s in link
+expect_exit 1 build-once b link -- sh -c 'ln -sf runs link; cp link "$BUILD_ONCE_OUT"; ln -sf in link'
+expect_text err 'the input link changed during the build'
+expect_same "$(cat "$(build-once b link -- sh -c 'cp link "$BUILD_ONCE_OUT"')")" old
+
+# A pipe is refused, and not waited for.
+mkfifo pipe
+expect_exit 2 build-once b pipe -- true

@@ -1,0 +1,54 @@
+// Looks at a caller's input files, to tell whether they have changed.
+import file_details
+import io
+import sha256
+import system
+import tasks
+import unix
+
+// What an output depends on. The path is absolute, so callers in different folders agree on it.
+pub data Contents { path: Text, digest: [u8; 32] }
+
+// Unlike a file's contents and its modification time, `changed` can't be put back after an edit.
+data Stamp { device: Int, inode: Int, changed: system.FileTime }
+
+// One input at one time. `link` differs from `file` if the caller named a symbolic link.
+pub data Sighting { contents: Contents, file: Stamp, link: Stamp }
+
+// Linux before 6.13 takes a file's times from a clock that may only tick every 10 ms.
+const clock_tick = 20ms
+
+pub fn survey(paths: [Text]) -> List<Sighting> { paths.map(path => look_at(path)) }
+
+// Returns once any further edit is sure to change a stamp.
+pub fn wait_for_tick() { _ = tasks.sleep(clock_tick) }
+
+// Returns the first of `paths` that is gone, or isn't as it was in their survey.
+pub fn first_changed(paths: [Text], earlier: [Sighting]) -> Text? {
+  require paths.size == earlier.size
+
+  for index, path in paths {
+    now = look_at(path) catch io.Error { reason: :missing, .. } { return path }
+    if now != earlier[index] { return path }
+  }
+
+  none
+}
+
+fn look_at(given: Str) -> Sighting {
+  path = system.any_path(given)
+  link = file_details.metadata(path, follow: false) else fail io.error(path, :missing)
+  file = file_details.open_regular_file(path)
+
+  // The stamp comes first, so that an edit during the read shows at the next look.
+  metadata = file_details.metadata_of(file)
+  var hash = sha256.Sha256.new()
+  file.read_with(chunk => hash.add(chunk))
+
+  contents = Contents { path: io.real_path(path), digest: hash.digest() }
+  Sighting { contents, file: stamp(metadata), link: stamp(link) }
+}
+
+fn stamp(metadata: unix.Metadata) -> Stamp {
+  Stamp { device: metadata.device, inode: metadata.inode, changed: metadata.changed }
+}

@@ -1,0 +1,78 @@
+import sim
+import server/scenarios { CommandResult, remove_file, run_command, start_command, wait, write_file }
+import ./scene { marks, received, with_tool }
+
+with scenarios
+
+test "an output follows the contents of its input" {
+  with_tool(() => {
+    for contents in ["old", "new", "new", "old"] {
+      write_file("in", contents)
+      expect received(run_command("a in -- steps mark:x copy:in")) == contents
+    }
+
+    expect marks() == "xx"
+  })
+}
+
+test "two spellings of an input's path share an output" {
+  with_tool(() => {
+    expect run_command("a in -- steps copy:in") == run_command("a ./in -- steps copy:in")
+  })
+}
+
+test "an input that can't be read is refused before the command runs" {
+  with_tool(() => {
+    expect run_command("a in nope -- steps mark:x")
+      == CommandResult { exit_code: 2, stderr: "build-once: \"nope\": no such file or folder\n" }
+    expect run_command("a . -- steps mark:x").exit_code == 2
+    expect marks() == ""
+  })
+}
+
+type Meddling = edit_it | edit_and_restore | remove_it
+
+test "an output whose input changed during the build is given to nobody" {
+  with_tool(() => {
+    call = "a in -- steps sleep:2 copy:in sleep:2"
+    builder = start_command(call)
+    wait(1s)
+    meddling = each(Meddling.all)
+    if meddling is :remove_it {
+      wait(2s)
+      remove_file("in")
+    } else {
+      write_file("in", "new")
+    }
+
+    if meddling is :edit_and_restore {
+      wait(2s)
+      write_file("in", "old")
+    }
+
+    expect builder.wait_for_exit(1m) == 1 and builder.stdout() == ""
+    expect builder.stderr() == "build-once: a failed: the input in changed during the build\n"
+
+    write_file("in", "old")
+    expect received(run_command(call)) == "old"
+  })
+}
+
+test "whenever an input is edited, each output is kept under the contents that it came from" {
+  with_tool(() => {
+    call = "a in -- steps copy:in"
+    operation = each(1..=90)
+    (_, edited) = sim.pause_at_file_operation(
+      operation,
+      1m,
+      () => run_command(call),
+      _ => write_file("in", "new"),
+    )
+    if operation == 90 { expect edited is none }  // So no operation was left out.
+
+    for contents in ["old", "new"] {
+      write_file("in", contents)
+      expect received(run_command(call)) == contents
+    }
+  })
+}
