@@ -1,28 +1,15 @@
-// Gets a caller its output.
+// One build: the command, the checks on what it made, and its publication.
 import io
 import ./command
 import ./inputs
 import ./recipe { Key }
 import ./request { Request }
+import ./rounds { Failure, Outcome }
 import ./store { Store }
 
-pub type Outcome = built | failed(Text)
+fn failed(reason: Str) -> Outcome { :failed(Failure { reason }) }
 
-// Returns the path of the finished output, and builds it if it isn't there.
-pub fn obtain(store: Store, request: Request) -> Path {
-  key = recipe.key(request, inputs.survey(request.inputs))
-  if not store.has_finished(key, request.name) {
-    outcome = build(store, request, key)
-    store.discard_drafts(request.name)
-    if outcome is :failed(reason) { fail Failure { reason } }
-  }
-
-  store.finished(key, request.name)
-}
-
-pub data Failure { reason: Text }
-
-fn build(store: Store, request: Request, key: Key) -> Outcome {
+pub fn attempt(store: Store, request: Request, key: Key) -> Outcome {
   // A draft is published only under the key of the inputs that were seen before its command ran,
   claim before Store.publish(_, _, published, _) {
     last inputs.survey(request.inputs) returned seen and published == recipe.key(request, seen)
@@ -45,17 +32,17 @@ fn build(store: Store, request: Request, key: Key) -> Outcome {
   claim if succeeds and result is :built { Store.publish returned _ }
 
   before = inputs.survey(request.inputs)
-  if recipe.key(request, before) != key { return :failed("an input changed before the build") }
+  if recipe.key(request, before) != key { return failed("an input changed before the build") }
   if not before.is_empty() { inputs.wait_for_tick() }
 
   draft = store.new_draft(request.name)
-  if command.run(request, draft) is some(reason) { return :failed(reason) }
+  if command.run(request, draft) is some(reason) { return failed(reason) }
   if inputs.first_changed(request.inputs, before) is some(input) {
-    return :failed("the input {input} changed during the build")
+    return failed("the input {input} changed during the build")
   }
 
   if io.stat_no_follow(draft)?.kind != :file {
-    return :failed("the command didn't write a regular file at $BUILD_ONCE_OUT")
+    return failed("the command didn't write a regular file at $BUILD_ONCE_OUT")
   }
 
   store.publish(draft, key, request.name)

@@ -61,14 +61,14 @@ test "an output whose input changed during the build is given to nobody" {
 test "whenever an input is edited, each output is kept under the contents that it came from" {
   with_tool(() => {
     call = "a in -- steps copy:in"
-    operation = each(1..=90)
+    operation = each(1..=150)
     (_, edited) = sim.pause_at_file_operation(
       operation,
       1m,
       () => run_command(call),
       _ => write_file("in", "new"),
     )
-    if operation == 90 { expect edited is none }  // So no operation was left out.
+    if operation == 150 { expect edited is none }  // So no operation was left out.
 
     for contents in ["old", "new"] {
       write_file("in", contents)

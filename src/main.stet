@@ -2,8 +2,9 @@
 import io
 import settings
 import system
-import ./build
 import ./request { Request }
+import ./rounds
+import ./sharing
 import ./store { Store }
 
 const usage = """
@@ -25,7 +26,7 @@ fn report(exit: Exit, message: Str) -> u8 {
 
 fn answer(wanted: Request) {
   store = Store.open(settings.path("BUILD_ONCE_DIR") else ".build-once")
-  path = build.obtain(store, wanted)
+  path = sharing.obtain(store, wanted)
   io.write_stdout(system.raw_name_bytes("{path.display()}\n"))
 }
 
@@ -42,7 +43,7 @@ fn main() -> u8 {
 
   answer(wanted) catch e {
     return match e {
-      build.Failure(failure) => report(:build_failed, "{wanted.name} failed: {failure.reason}")
+      rounds.Failure(failure) => report(:build_failed, "{wanted.name} failed: {failure.reason}")
       io.Error(error) => report(:trouble, "{error}")
       settings.Invalid(error) => report(:trouble, "{error}")
     }

@@ -1,4 +1,5 @@
 // A simulated machine for the real main, and `steps`, a program that stands in for build scripts.
+import file_details
 import io
 import system
 import tasks
@@ -47,6 +48,6 @@ fn run_steps() -> u8 {
   0
 }
 
-fn append(path: Path, text: Str) { io.open_to_write(path, durable: false).add(text) }
+fn append(path: Path, text: Str) { file_details.append(path, text, 0o644) }
 
 fn number(text: Str) -> Int { text.to_int() else panic("the step takes a number") }

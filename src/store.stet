@@ -2,6 +2,11 @@
 //
 //   done/KEY/NAME         A finished output. It arrives by a rename, and is never replaced.
 //   work/NAME/ID/NAME     A draft, which a command is writing.
+//   rounds/KEY            The file that callers wait on, and read the outcome from.
+//   names/NAME            Locked by whoever is building that name.
+//   lock                  Locked briefly, to join a round or end one.
+//
+// Locks are taken in that order: a round's, a name's, and then the store's.
 import codec
 import io
 import system
@@ -12,9 +17,33 @@ import ./request { Name }
 pub type Store { pub readonly root: Path }
 
 pub fn Store.open(folder: Path) -> Store {
-  io.make_folders(folder)
+  for section in ["done", "rounds", "names"] { io.make_folders("{folder}/{section}") }
   Store { root: system.any_path(io.real_path(folder)) }
 }
+
+pub fn Store.lock(self) -> io.File { lock_file("{@root}/lock") }
+
+pub fn Store.lock_name(self, name: Name) -> io.File { lock_file("{@root}/names/{name}") }
+
+// The lock lasts until the file is closed.
+fn lock_file(path: Path) -> io.File {
+  file = io.open_to_write(path, durable: false)
+  wait_for_lock(file)
+  file
+}
+
+// Waits for as long as it takes. It goes an hour at a time, because a wait with no limit tells the
+// user after 10 s to end the other run, and a build may rightly take much longer.
+pub fn wait_for_lock(file: io.File) {
+  claim if succeeds { last io.File.lock(_, _, false) returned _ }
+
+  loop {
+    file.lock(wait: 1h) catch io.Error { reason: :busy, .. } { continue }
+    return
+  }
+}
+
+pub fn Store.round_file(self, key: Key) -> Path { "{@root}/rounds/{key}" }
 
 pub fn Store.finished(self, key: Key, name: Name) -> Path { "{@root}/done/{key}/{name}" }
 

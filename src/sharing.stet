@@ -1,0 +1,47 @@
+// Gets a caller its output, by building it or by waiting for the caller that does.
+import ./build
+import ./inputs
+import ./recipe { Key }
+import ./request { Request }
+import ./rounds { Failure, Outcome, Round }
+import ./store { Store }
+
+// Returns the path of the finished output.
+pub fn obtain(store: Store, request: Request) -> Path {
+  // A caller builds at most once, and only if its round turned out to have no outcome.
+  claim build.attempt.calls.size <= 1
+  claim before build.attempt(_, _, _) { last Round.wait returned none }
+
+  // One that's told of a failure gets no path.
+  claim if succeeds {
+    every Round.wait(_) returned told { told is none | some(:built) }
+  }
+
+  key = recipe.key(request, inputs.survey(request.inputs))
+  if not store.has_finished(key, request.name) {
+    round = rounds.join(store, key)
+    outcome = round.wait() else lead(store, request, key, round)
+    if outcome is :failed(failure) { fail failure }
+  }
+
+  store.finished(key, request.name)
+}
+
+fn lead(store: Store, request: Request, key: Key, round: Round) -> Outcome {
+  // Rounds with other keys may want this name too, and they take turns.
+  _turn = store.lock_name(request.name)
+
+  // An earlier builder may have published it since this caller looked.
+  outcome: Outcome = if store.has_finished(key, request.name) {
+    :built
+  } else {
+    build.attempt(store, request, key) catch e { :failed(Failure { reason: "{e}" }) }
+  }
+
+  // The drafts go first, since they may have filled the disk.
+  store.discard_drafts(request.name)
+
+  // If this fails, a waiter takes over, as it would from a builder that was killed.
+  round.end(store, outcome) catch e { Log.line("build-once: can't tell the waiters: {e}") }
+  outcome
+}

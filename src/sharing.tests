@@ -1,0 +1,88 @@
+// Several callers at once.
+import tasks
+import server/scenarios { CommandResult, run_command, start_command, wait, write_file }
+import ./scene { marks, received, with_tool }
+
+with scenarios
+
+// Makes the calls at the same time, in many orders. A caller is never held up for as long as a
+// step of `sleep:60` takes.
+fn together(calls: [Str]) -> List<CommandResult> {
+  simulate(only: [], () => tasks.map_index(calls.size, i => run_command(calls[i])))
+}
+
+test "callers that come together share one build" {
+  with_tool(() => {
+    call = "a in -- steps mark:x copy:in write:er"
+    results = together([call, call, call])
+    expect received(results[0]) == "older" and results.all(result => result == results[0])
+    expect marks() == "x"
+  })
+}
+
+test "a failed build is reported to all its waiters" {
+  with_tool(() => {
+    call = "a -- steps mark:x sleep:60 exit:7"
+    for result in together([call, call, call]) {
+      expect result == CommandResult {
+        exit_code: 1,
+        stderr: "build-once: a failed: the command exited with 7\n",
+      }
+    }
+
+    expect marks() == "x"
+  })
+}
+
+test "a waiter waits quietly for as long as the build takes" {
+  with_tool(() => {
+    call = "a -- steps mark:x sleep:4000 write:done"
+    results = tasks.map_index(2, _ => run_command(call))
+    expect results.all(result => received(result) == "done" and result.stderr == "")
+    expect marks() == "x"
+  })
+}
+
+test "callers with different commands take turns, and each gets its own outcome" {
+  with_tool(() => {
+    (good, bad) =
+      ("a -- steps mark:[ write:good sleep:60 mark:]", "a -- steps mark:[ sleep:60 mark:] exit:7")
+    results = together([good, bad, good, bad])
+    expect results.map(result => result.exit_code) == [0, 1, 0, 1]
+    expect received(results[0]) == "good" and results[2] == results[0]
+    expect marks() == "[][]"
+  })
+}
+
+test "different outputs are built side by side" {
+  with_tool(() => {
+    _ = together(["a -- steps mark:[ sleep:60 mark:]", "b -- steps mark:[ sleep:60 mark:]"])
+    expect marks() == "[[]]"
+  })
+}
+
+test "a caller that comes after an edit gets the new contents, and those before it get the error" {
+  with_tool(() => {
+    call = "a in -- steps copy:in sleep:10"
+    early = [start_command(call), start_command(call)]
+    wait(1s)
+    write_file("in", "new")
+    expect received(run_command(call)) == "new"
+    for caller in early {
+      expect caller.wait_for_exit(1m) == 1
+      expect caller.stderr() == "build-once: a failed: the input in changed during the build\n"
+    }
+  })
+}
+
+test "a caller whose input is edited while it waits for its turn doesn't run its command" {
+  with_tool(() => {
+    _ = start_command("a -- steps sleep:10 write:other")
+    wait(1s)
+    caller = start_command("a in -- steps mark:x copy:in")
+    wait(1s)
+    write_file("in", "new")
+    expect caller.wait_for_exit(1m) == 1 and marks() == ""
+    expect caller.stderr() == "build-once: a failed: an input changed before the build\n"
+  })
+}
