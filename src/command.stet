@@ -1,5 +1,6 @@
 // Runs a caller's command.
 import exec
+import io
 import system
 import unix
 import ./request { Request }
@@ -7,12 +8,25 @@ import ./request { Request }
 // How long the processes that a command started may outlast it, as a `tee` of its log does.
 const straggler_time = 2s
 
+// Well clear of the descriptors that scripts pick for themselves.
+const lock_descriptor = 100
+
 // Returns why the command failed, or none if it and all that it started have ended well.
-pub fn run(request: Request, draft: Path) -> Text? {
+//
+// The command's processes get a copy of `turn`, the lock on the output's name. So if this program
+// is killed, its replacement doesn't start until they're gone too.
+pub fn run(request: Request, draft: Path, turn: io.File) -> Text? {
+  lent_turn = match Exec.from_file(turn.handle, 0) {
+    :ok(descriptor) => descriptor
+    :failed(reason) => fail turn.error(reason)
+  }
+
   options = exec.Start {
     error: :same_as_output,
     // A tree ends with this program, however that's killed, and nothing in it outlasts the run.
     group: :tree(straggler_time),
+    extra_fds: [lent_turn.id()],
+    first_extra_fd: lock_descriptor,
     env: [exec.Variable { name: "BUILD_ONCE_OUT", value: draft.display() }],
   }
 

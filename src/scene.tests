@@ -41,6 +41,7 @@ fn run_steps() -> u8 {
       "say" => Console.print(value)
       "sleep" => _ = tasks.sleep(1s * number(value))
       "exit" => return u8(number(value))
+      "exit-if-marked" => if io.read_text("marks") == value { return 9 }
       else => panic("there's no such step")
     }
   }

@@ -10,7 +10,7 @@ import ./store { Store }
 pub fn obtain(store: Store, request: Request) -> Path {
   // A caller builds at most once, and only if its round turned out to have no outcome.
   claim build.attempt.calls.size <= 1
-  claim before build.attempt(_, _, _) { last Round.wait returned none }
+  claim before build.attempt(_, _, _, _) { last Round.wait returned none }
 
   // One that's told of a failure gets no path.
   claim if succeeds {
@@ -29,13 +29,13 @@ pub fn obtain(store: Store, request: Request) -> Path {
 
 fn lead(store: Store, request: Request, key: Key, round: Round) -> Outcome {
   // Rounds with other keys may want this name too, and they take turns.
-  _turn = store.lock_name(request.name)
+  turn = store.lock_name(request.name)
 
   // An earlier builder may have published it since this caller looked.
   outcome: Outcome = if store.has_finished(key, request.name) {
     :built
   } else {
-    build.attempt(store, request, key) catch e { :failed(Failure { reason: "{e}" }) }
+    build.attempt(store, request, key, turn) catch e { :failed(Failure { reason: "{e}" }) }
   }
 
   // The drafts go first, since they may have filled the disk.

@@ -1,13 +1,17 @@
 // Several callers at once.
+import sim
 import tasks
-import server/scenarios { CommandResult, run_command, start_command, wait, write_file }
+import server/scenarios {
+  CommandResult, current_failure, run_command, start_command, wait, write_file,
+}
 import ./scene { marks, received, with_tool }
 
 with scenarios
 
 // Makes the calls at the same time, in many orders. A caller is never held up for as long as a
-// step of `sleep:60` takes.
+// step of `sleep:3` takes.
 fn together(calls: [Str]) -> List<CommandResult> {
+  sim.set_max_delay(100ms)
   simulate(only: [], () => tasks.map_index(calls.size, i => run_command(calls[i])))
 }
 
@@ -22,7 +26,7 @@ test "callers that come together share one build" {
 
 test "a failed build is reported to all its waiters" {
   with_tool(() => {
-    call = "a -- steps mark:x sleep:60 exit:7"
+    call = "a -- steps mark:x sleep:3 exit:7"
     for result in together([call, call, call]) {
       expect result == CommandResult {
         exit_code: 1,
@@ -46,7 +50,7 @@ test "a waiter waits quietly for as long as the build takes" {
 test "callers with different commands take turns, and each gets its own outcome" {
   with_tool(() => {
     (good, bad) =
-      ("a -- steps mark:[ write:good sleep:60 mark:]", "a -- steps mark:[ sleep:60 mark:] exit:7")
+      ("a -- steps mark:[ write:good sleep:3 mark:]", "a -- steps mark:[ sleep:3 mark:] exit:7")
     results = together([good, bad, good, bad])
     expect results.map(result => result.exit_code) == [0, 1, 0, 1]
     expect received(results[0]) == "good" and results[2] == results[0]
@@ -56,7 +60,7 @@ test "callers with different commands take turns, and each gets its own outcome"
 
 test "different outputs are built side by side" {
   with_tool(() => {
-    _ = together(["a -- steps mark:[ sleep:60 mark:]", "b -- steps mark:[ sleep:60 mark:]"])
+    _ = together(["a -- steps mark:[ sleep:3 mark:]", "b -- steps mark:[ sleep:3 mark:]"])
     expect marks() == "[[]]"
   })
 }
@@ -84,5 +88,56 @@ test "a caller whose input is edited while it waits for its turn doesn't run its
     write_file("in", "new")
     expect caller.wait_for_exit(1m) == 1 and marks() == ""
     expect caller.stderr() == "build-once: a failed: an input changed before the build\n"
+  })
+}
+
+// Starts a builder and three waiters, and kills the builder in the middle of its `sleep:3`.
+fn survivors_of_a_kill(call: Str) -> List<CommandResult> {
+  sim.set_max_delay(100ms)
+  builder = start_command(call)
+  wait(1s)
+  (_, results) = simulate(
+    only: [],
+    () => tasks.all(
+      () => {
+        wait(1500ms)
+        builder.signal(:kill)
+      },
+      () => tasks.map_index(3, _ => run_command(call)),
+    ),
+  )
+  results
+}
+
+test "exactly one waiter replaces a killed builder, and starts from nothing" {
+  with_tool(() => {
+    results = survivors_of_a_kill("a -- steps mark:[ write:first sleep:3 write:second mark:]")
+    expect results.all(result => received(result) == "firstsecond")
+    expect marks() == "[[]"
+  })
+}
+
+test "a replacement that fails before the other waiters wake isn't replaced in turn" {
+  with_tool(() => {
+    results = survivors_of_a_kill("a -- steps mark:x exit-if-marked:xx sleep:3")
+    expect results.all(
+      result => result.stderr == "build-once: a failed: the command exited with 9\n"
+    )
+    expect marks() == "xx"
+  })
+}
+
+test "whichever process is killed, and whenever, the callers that are left get an answer" {
+  with_tool(() => {
+    call = "a -- steps write:first sleep:1 write:second"
+    results = simulate(only: [:process_crash], () => tasks.map_index(3, _ => run_command(call)))
+    command_was_killed =
+      current_failure() is some(:process_crash(process)) and not process.words().has("--")
+    for result in results {
+      expect received(result) == "firstsecond"
+        or result.exit_code == 137
+        or (command_was_killed
+          and result.stderr == "build-once: a failed: the command was killed by signal 9\n")
+    }
   })
 }

@@ -20,3 +20,28 @@ expect_text() { grep -qF -- "$2" "$1" || fail "expected '$2' in $1, but got: $(c
 
 # expect_same ACTUAL EXPECTED
 expect_same() { [ "$1" = "$2" ] || fail "expected '$2', but got '$1'"; }
+
+# wait_for TEST...: waits up to a minute for the test to pass.
+wait_for() {
+  for _ in $(seq 1200); do
+    if "$@"; then return; fi
+    sleep 0.05
+  done
+  fail "still not true: $*"
+}
+
+# start ID ARGUMENT...: calls the tool in the background. Its results go in ID.out, ID.err and ID.code.
+start() {
+  id=$1
+  shift
+  (
+    code=0
+    build-once "$@" > "$id.out" 2> "$id.err" || code=$?
+    echo $code > "$id.code"
+  ) &
+}
+
+# callers_in_rounds N: whether N calls from this folder have joined a round, and so have its file open.
+callers_in_rounds() {
+  [ "$(ls -l /proc/[0-9]*/fd 2> /dev/null | grep -cF "$(pwd -P)/.build-once/rounds/")" = "$1" ]
+}

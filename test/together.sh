@@ -1,0 +1,51 @@
+#!/bin/sh
+# Many callers at once, with real locks and real kills.
+set -eu
+. "$(dirname "$0")/helpers.sh"
+top=$PWD
+
+new_case() { mkdir "$top/$1"; cd "$top/$1"; }
+
+# Each build waits for the file go, so that the test decides when it ends.
+gate='for _ in $(seq 1200); do [ -e go ] && break; sleep 0.05; done'
+
+new_case crowd
+for i in $(seq 100); do start $i a -- sh -c "echo ran >> runs; $gate; echo whole > \$BUILD_ONCE_OUT"; done
+wait_for callers_in_rounds 100
+touch go
+wait
+expect_same "$(sort -u ./*.code) $(cat runs) $(cat "$(sort -u ./*.out)")" '0 ran whole'
+
+new_case failure
+for i in $(seq 20); do start $i a -- sh -c "echo ran >> runs; $gate; exit 7"; done
+wait_for callers_in_rounds 20
+touch go
+wait
+expect_same "$(sort -u ./*.code) $(cat runs ./*.out)" '1 ran'
+expect_same "$(sort -u ./*.err)" 'build-once: a failed: the command exited with 7'
+
+# The script's flock fails if any process of the killed build is still there, such as the sleep that
+# has left its session.
+script="exec 9> alone; flock -n 9 || exit 9
+  echo first > \$BUILD_ONCE_OUT
+  [ -e runs ] || { setsid sleep 60 & }
+  echo ran >> runs; $gate; echo second >> \$BUILD_ONCE_OUT"
+
+for victim in TERM:process KILL:process KILL:group; do
+  new_case $victim
+  setsid build-once a -- sh -c "$script" &
+  builder=$!
+  wait_for test -s runs
+  for i in $(seq 10); do start $i a -- sh -c "$script"; done
+  wait_for callers_in_rounds 11
+  case $victim in
+    *:process) kill -${victim%:*} $builder ;;
+    *:group) kill -${victim%:*} -$builder ;;
+  esac
+  wait_for awk 'END { exit NR < 2 }' runs
+  touch go
+  wait
+  expect_same "$(sort -u ./*.code) $(wc -l < runs)" '0 2'
+  expect_same "$(tr -d '\n' < "$(sort -u ./*.out)")" firstsecond
+  expect_same "$(ls .build-once/work)$(ls .build-once/rounds)" ''
+done
