@@ -6,20 +6,35 @@ import ./recipe { Key }
 import ./request { Request }
 import ./rounds { Failure, Outcome }
 import ./store { Store }
+import ./tail { Tail }
 
-fn failed(reason: Str) -> Outcome { :failed(Failure { reason }) }
+// A command may print without end, and this much is plenty to show why it failed.
+const max_shared_bytes = 1 << 20
 
+// `turn` is the lock on the output's name.
 pub fn attempt(store: Store, request: Request, key: Key, turn: io.File) -> Outcome {
+  claim if result is :built { make returned none }
+
+  var printed = Tail.new(max_shared_bytes)
+  problem: Text? = make(store, request, key, turn, edit printed) catch e { "{e}" }
+  reason = problem else return :built
+  :failed(Failure { reason, printed: printed.bytes() })
+}
+
+// Returns why the build failed, or none once the output is published.
+fn make(store: Store, request: Request, key: Key, turn: io.File, edit printed: Tail) -> Text? {
   // A draft is published only under the key of the inputs that were seen before its command ran,
   claim before Store.publish(_, _, published, _) {
     last inputs.survey(request.inputs) returned seen and published == recipe.key(request, seen)
   }
 
-  claim before command.run(_, _, _) { inputs.survey returned _ }
+  claim before command.run(_, _, _, _) { inputs.survey returned _ }
   claim before inputs.survey(_) { not command.run called }
 
   // only if that command succeeded,
-  claim before Store.publish(_, draft, _, _) { last command.run(request, draft, _) returned none }
+  claim before Store.publish(_, draft, _, _) {
+    last command.run(request, draft, _, _) returned none
+  }
 
   // and only if those inputs were found unchanged after it.
   claim before Store.publish(_, _, _, _) {
@@ -27,24 +42,24 @@ pub fn attempt(store: Store, request: Request, key: Key, turn: io.File) -> Outco
       and last inputs.first_changed(request.inputs, seen) returned none
   }
 
-  claim before command.run(_, _, _) { not inputs.first_changed called }
+  claim before command.run(_, _, _, _) { not inputs.first_changed called }
 
-  claim if succeeds and result is :built { Store.publish returned _ }
+  claim if succeeds and result is none { Store.publish returned _ }
 
   before = inputs.survey(request.inputs)
-  if recipe.key(request, before) != key { return failed("an input changed before the build") }
+  if recipe.key(request, before) != key { return "an input changed before the build" }
   if not before.is_empty() { inputs.wait_for_tick() }
 
   draft = store.new_draft(request.name)
-  if command.run(request, draft, turn) is some(reason) { return failed(reason) }
+  if command.run(request, draft, turn, edit printed) is some(reason) { return reason }
   if inputs.first_changed(request.inputs, before) is some(input) {
-    return failed("the input {input} changed during the build")
+    return "the input {input} changed during the build"
   }
 
   if io.stat_no_follow(draft)?.kind != :file {
-    return failed("the command didn't write a regular file at $BUILD_ONCE_OUT")
+    return "the command didn't write a regular file at $BUILD_ONCE_OUT"
   }
 
   store.publish(draft, key, request.name)
-  :built
+  none
 }

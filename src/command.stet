@@ -4,6 +4,7 @@ import io
 import system
 import unix
 import ./request { Request }
+import ./tail { Tail }
 
 // How long the processes that a command started may outlast it, as a `tee` of its log does.
 const straggler_time = 2s
@@ -15,7 +16,7 @@ const lock_descriptor = 100
 //
 // The command's processes get a copy of `turn`, the lock on the output's name. So if this program
 // is killed, its replacement doesn't start until they're gone too.
-pub fn run(request: Request, draft: Path, turn: io.File) -> Text? {
+pub fn run(request: Request, draft: Path, turn: io.File, edit printed: Tail) -> Text? {
   lent_turn = match Exec.from_file(turn.handle, 0) {
     :ok(descriptor) => descriptor
     :failed(reason) => fail turn.error(reason)
@@ -31,7 +32,13 @@ pub fn run(request: Request, draft: Path, turn: io.File) -> Text? {
   }
 
   command = exec.any_program(request.program, request.arguments)
-  ran = exec.run_streaming(command, options, on_output: show) catch e { return describe(e) }
+  ran = exec.run_streaming(command, options, on_output: chunk => {
+    show(chunk)
+    printed.add(chunk)
+  }) catch e {
+    return describe(e)
+  }
+
   match ran.status {
     :exited(0) => none
     :exited(code) => "the command exited with {code}"
@@ -41,7 +48,7 @@ pub fn run(request: Request, draft: Path, turn: io.File) -> Text? {
 }
 
 // Standard output is kept for the path. If nobody can see the messages, the build still goes on.
-fn show(printed: [u8]) { _ = Stderr.write(printed) }
+pub fn show(printed: [u8]) { _ = Stderr.write(printed) }
 
 fn describe(e: exec.RunError) -> Text {
   if e.reason is :output_incomplete {

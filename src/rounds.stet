@@ -11,7 +11,8 @@ import io
 import ./recipe { Key }
 import ./store { Store, wait_for_lock }
 
-pub data Failure { reason: Text }
+// `printed` is what the command wrote to its standard output and standard error.
+pub data Failure { reason: Text, printed: List<u8> = [] }
 
 pub type Outcome = built | failed(Failure)
 Outcome is Bytes

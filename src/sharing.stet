@@ -1,9 +1,10 @@
 // Gets a caller its output, by building it or by waiting for the caller that does.
 import ./build
+import ./command
 import ./inputs
 import ./recipe { Key }
 import ./request { Request }
-import ./rounds { Failure, Outcome, Round }
+import ./rounds { Outcome, Round }
 import ./store { Store }
 
 // Returns the path of the finished output.
@@ -20,7 +21,9 @@ pub fn obtain(store: Store, request: Request) -> Path {
   key = recipe.key(request, inputs.survey(request.inputs))
   if not store.has_finished(key, request.name) {
     round = rounds.join(store, key)
-    outcome = round.wait() else lead(store, request, key, round)
+    shared_outcome = round.wait()
+    if shared_outcome is some(:failed(failure)) { command.show(failure.printed) }
+    outcome = shared_outcome else lead(store, request, key, round)
     if outcome is :failed(failure) { fail failure }
   }
 
@@ -35,7 +38,7 @@ fn lead(store: Store, request: Request, key: Key, round: Round) -> Outcome {
   outcome: Outcome = if store.has_finished(key, request.name) {
     :built
   } else {
-    build.attempt(store, request, key, turn) catch e { :failed(Failure { reason: "{e}" }) }
+    build.attempt(store, request, key, turn)
   }
 
   // The drafts go first, since they may have filled the disk.

@@ -26,11 +26,11 @@ test "callers that come together share one build" {
 
 test "a failed build is reported to all its waiters" {
   with_tool(() => {
-    call = "a -- steps mark:x sleep:3 exit:7"
+    call = "a -- steps mark:x say:oops sleep:3 exit:7"
     for result in together([call, call, call]) {
       expect result == CommandResult {
         exit_code: 1,
-        stderr: "build-once: a failed: the command exited with 7\n",
+        stderr: "oops\nbuild-once: a failed: the command exited with 7\n",
       }
     }
 

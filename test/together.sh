@@ -17,12 +17,21 @@ wait
 expect_same "$(sort -u ./*.code) $(cat runs) $(cat "$(sort -u ./*.out)")" '0 ran whole'
 
 new_case failure
-for i in $(seq 20); do start $i a -- sh -c "echo ran >> runs; $gate; exit 7"; done
+for i in $(seq 20); do start $i a -- sh -c "echo ran >> runs; echo oops >&2; $gate; exit 7"; done
 wait_for callers_in_rounds 20
 touch go
 wait
 expect_same "$(sort -u ./*.code) $(cat runs ./*.out)" '1 ran'
-expect_same "$(sort -u ./*.err)" 'build-once: a failed: the command exited with 7'
+printf 'oops\nbuild-once: a failed: the command exited with 7\n' > expected
+for i in $(seq 20); do cmp expected $i.err; done
+
+new_case loud
+for i in 1 2; do start $i a -- sh -c "$gate; head -c 20000000 /dev/zero; echo oops; exit 7"; done
+wait_for callers_in_rounds 2
+touch go
+wait
+expect_same "$(cat ./*.err | tr -d '\0' | grep -c '^oops$')" 2
+expect_same "$(cat ./*.err | tr -d '\0' | grep -c '18951429 earlier bytes are left out$')" 1
 
 # The script's flock fails if any process of the killed build is still there, such as the sleep that
 # has left its session.
