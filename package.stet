@@ -4,6 +4,6 @@ stet 55 sha384:26ddffcae810c9e652173bd82c143449b901fbec22662ef3d37be99e9c436ea6b
 // choice, and has the caller's rights.
 limits src/main.stet
   may read anything
-  may edit $BUILD_ONCE_DIR or .build-once
+  may edit $BUILD_ONCE_PARENT_DIR, $BUILD_ONCE_DIR or .build-once
   may run anything
   only src/command may use exec.any_program

@@ -28,12 +28,12 @@ fn make(store: Store, request: Request, key: Key, turn: io.File, edit printed: T
     last inputs.survey(request.inputs) returned seen and published == recipe.key(request, seen)
   }
 
-  claim before command.run(_, _, _, _) { inputs.survey returned _ }
+  claim before command.run(_, _, _, _, _) { inputs.survey returned _ }
   claim before inputs.survey(_) { not command.run called }
 
   // only if that command succeeded,
   claim before Store.publish(_, draft, _, _) {
-    last command.run(request, draft, _, _) returned none
+    last command.run(_, request, draft, _, _) returned none
   }
 
   // and only if those inputs were found unchanged after it.
@@ -42,7 +42,7 @@ fn make(store: Store, request: Request, key: Key, turn: io.File, edit printed: T
       and last inputs.first_changed(request.inputs, seen) returned none
   }
 
-  claim before command.run(_, _, _, _) { not inputs.first_changed called }
+  claim before command.run(_, _, _, _, _) { not inputs.first_changed called }
 
   claim if succeeds and result is none { Store.publish returned _ }
 
@@ -51,7 +51,7 @@ fn make(store: Store, request: Request, key: Key, turn: io.File, edit printed: T
   if not before.is_empty() { inputs.wait_for_tick() }
 
   draft = store.new_draft(request.name)
-  if command.run(request, draft, turn, edit printed) is some(reason) { return reason }
+  if command.run(store, request, draft, turn, edit printed) is some(reason) { return reason }
   if inputs.first_changed(request.inputs, before) is some(input) {
     return "the input {input} changed during the build"
   }

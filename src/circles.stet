@@ -1,7 +1,9 @@
 // Finds the circle that a wait would close.
+import bytes { Bytes }
 
 // The build of `waiter` can't end until it has `wanted`. A build may have several waits at once.
 pub data Wait { waiter: Text, wanted: Text }
+pub Wait is Bytes
 
 spec fn has_wait(waits: [Wait], waiter: Str, wanted: Str) -> Bool {
   any wait in waits { wait.waiter == waiter and wait.wanted == wanted }

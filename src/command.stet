@@ -4,6 +4,7 @@ import io
 import system
 import unix
 import ./request { Request }
+import ./store { Store }
 import ./tail { Tail }
 
 // How long the processes that a command started may outlast it, as a `tee` of its log does.
@@ -16,7 +17,13 @@ const lock_descriptor = 100
 //
 // The command's processes get a copy of `turn`, the lock on the output's name. So if this program
 // is killed, its replacement doesn't start until they're gone too.
-pub fn run(request: Request, draft: Path, turn: io.File, edit printed: Tail) -> Text? {
+pub fn run(
+  store: Store,
+  request: Request,
+  draft: Path,
+  turn: io.File,
+  edit printed: Tail,
+) -> Text? {
   lent_turn = match Exec.from_file(turn.handle, 0) {
     :ok(descriptor) => descriptor
     :failed(reason) => fail turn.error(reason)
@@ -28,7 +35,12 @@ pub fn run(request: Request, draft: Path, turn: io.File, edit printed: Tail) -> 
     group: :tree(straggler_time),
     extra_fds: [lent_turn.id()],
     first_extra_fd: lock_descriptor,
-    env: [exec.Variable { name: "BUILD_ONCE_OUT", value: draft.display() }],
+    env: [
+      exec.Variable { name: "BUILD_ONCE_OUT", value: draft.display() },
+      // These tell any call that the command makes which build it's part of.
+      exec.Variable { name: "BUILD_ONCE_PARENT", value: request.name },
+      exec.Variable { name: "BUILD_ONCE_PARENT_DIR", value: store.root.display() },
+    ],
   }
 
   command = exec.any_program(request.program, request.arguments)

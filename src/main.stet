@@ -6,6 +6,7 @@ import ./request { Request }
 import ./rounds
 import ./sharing
 import ./store { Store }
+import ./waits
 
 const usage = """
   usage: build-once NAME [INPUT...] -- COMMAND [ARGUMENT...]
@@ -18,6 +19,7 @@ const usage = """
 table Exit     | code: u8 {
   build_failed | 1
   trouble      | 2
+  circle       | 3
 }
 
 fn report(exit: Exit, message: Str) -> u8 {
@@ -25,8 +27,12 @@ fn report(exit: Exit, message: Str) -> u8 {
 }
 
 fn answer(wanted: Request) {
-  store = Store.open(settings.path("BUILD_ONCE_DIR") else ".build-once")
-  path = sharing.obtain(store, wanted)
+  // A call from a build uses that build's store, since a circle through two stores would go unseen.
+  store = Store.open(
+    settings.path("BUILD_ONCE_PARENT_DIR") else settings.path("BUILD_ONCE_DIR") else ".build-once"
+  )
+  parent = Env.get("BUILD_ONCE_PARENT").map(name => "{name}")
+  path = sharing.obtain(store, wanted, parent)
   io.write_stdout(system.raw_name_bytes("{path.display()}\n"))
 }
 
@@ -44,6 +50,7 @@ fn main() -> u8 {
   answer(wanted) catch e {
     return match e {
       rounds.Failure(failure) => report(:build_failed, "{wanted.name} failed: {failure.reason}")
+      waits.Circle(circle) => report(:circle, "circular wait: {circle.names.join(" -> ")}")
       io.Error(error) => report(:trouble, "{error}")
       settings.Invalid(error) => report(:trouble, "{error}")
     }

@@ -8,8 +8,10 @@
 // so they read that outcome however late they wake, while later callers start a new round.
 import bytes { Bytes }
 import io
+import ./circles { Wait }
 import ./recipe { Key }
 import ./store { Store, wait_for_lock }
+import ./waits
 
 // `printed` is what the command wrote to its standard output and standard error.
 pub data Failure { reason: Text, printed: List<u8> = [] }
@@ -20,26 +22,28 @@ Outcome is Bytes
 // A waiter reads the outcome that the builder wrote.
 claim every outcome: Outcome { bytes.try_decode<Outcome>(bytes.encode(outcome)) == outcome }
 
-pub type Round { key: Key, file: io.File }
+// `recorded_wait` is only here to be kept open.
+pub type Round { key: Key, file: io.File, recorded_wait: io.File? }
 
-pub fn join(store: Store, key: Key) -> Round {
+// A caller that's part of a build passes that build's wait, and is refused if it closes a circle.
+pub fn join(store: Store, key: Key, wait: Wait? = none) -> Round {
+  claim if succeeds and wait is some(asked) { waits.record(_, key, asked) returned _ }
+  claim before waits.record(_, _, _) { Store.lock returned _ }
+
   _lock = store.lock()
-  round = open(store, key)
-  if round.outcome() is none { return round }
+  path = store.round_file(key)
 
-  // Its builder was killed while ending it. That outcome is from before this caller's time.
-  round.clear_away(store)
-  open(store, key)
-}
+  // If a builder was killed while ending its round, that outcome is from before this caller's time.
+  if io.exists(path) and read_outcome(io.open(path)) is not none { clear_away(store, key) }
 
-fn open(store: Store, key: Key) -> Round {
-  Round { key, file: io.open_to_write(store.round_file(key), durable: false) }
+  recorded_wait = wait.map(asked => waits.record(store, key, asked))
+  Round { key, file: io.open_to_write(path, durable: false), recorded_wait }
 }
 
 // Returns the round's outcome, or none if this caller is now its builder.
 pub fn Round.wait(self) -> Outcome? {
   wait_for_lock(@file)
-  outcome = try @outcome()
+  outcome = try read_outcome(@file)
   @file.unlock()
   outcome
 }
@@ -48,10 +52,13 @@ pub fn Round.end(self, store: Store, outcome: Outcome) {
   _lock = store.lock()
   @file.resize(0)
   @file.write_at(0, bytes.encode(outcome))
-  @clear_away(store)
+  clear_away(store, @key)
 }
 
 // The part of an outcome that a killed builder left doesn't decode, so it counts as none.
-fn Round.outcome(self) -> Outcome? { bytes.try_decode<Outcome>(@file.read_all()) }
+fn read_outcome(file: io.File) -> Outcome? { bytes.try_decode<Outcome>(file.read_all()) }
 
-fn Round.clear_away(self, store: Store) { io.remove(store.round_file(@key), durable: false) }
+fn clear_away(store: Store, key: Key) {
+  waits.forget_round(store, key)
+  io.remove(store.round_file(key), durable: false)
+}

@@ -1,4 +1,5 @@
 // A simulated machine for the real main, and `steps`, a program that stands in for build scripts.
+import exec
 import file_details
 import io
 import system
@@ -25,7 +26,8 @@ pub fn received(call: CommandResult) -> Text? {
 // The marks that `mark:` steps have left, in order.
 pub fn marks() -> Text { read_file("marks") else "" }
 
-fn run_program(_name: Str) -> u8 {
+fn run_program(name: Str) -> u8 {
+  if name == "build-once" { return main.main() }
   run_steps() catch e { io.report(99, "steps: {e}") }
 }
 
@@ -42,11 +44,20 @@ fn run_steps() -> u8 {
       "sleep" => _ = tasks.sleep(1s * number(value))
       "exit" => return u8(number(value))
       "exit-if-marked" => if io.read_text("marks") == value { return 9 }
+      "need" => append(out, io.read_text(need(value) else return 1))
       else => panic("there's no such step")
     }
   }
 
   0
+}
+
+// Asks for another output, whose steps are in the file NAME.steps, and returns its path.
+fn need(name: Str) -> Path? {
+  steps = io.read_text("./{name}.steps").words().map(step => "{step}")
+  words: List<Text> = [name, "--", "steps"]
+  call = exec.run(exec.any_program("build-once", words + steps), exec.Start { error: :inherit })
+  system.any_path((try call.output_if_ok()).utf8_lossy().trim())
 }
 
 fn append(path: Path, text: Str) { file_details.append(path, text, 0o644) }

@@ -1,5 +1,6 @@
 // Gets a caller its output, by building it or by waiting for the caller that does.
 import ./build
+import ./circles { Wait }
 import ./command
 import ./inputs
 import ./recipe { Key }
@@ -7,8 +8,8 @@ import ./request { Request }
 import ./rounds { Outcome, Round }
 import ./store { Store }
 
-// Returns the path of the finished output.
-pub fn obtain(store: Store, request: Request) -> Path {
+// Returns the path of the finished output. `parent` names the build that this call is part of.
+pub fn obtain(store: Store, request: Request, parent: Text?) -> Path {
   // A caller builds at most once, and only if its round turned out to have no outcome.
   claim build.attempt.calls.size <= 1
   claim before build.attempt(_, _, _, _) { last Round.wait returned none }
@@ -20,7 +21,7 @@ pub fn obtain(store: Store, request: Request) -> Path {
 
   key = recipe.key(request, inputs.survey(request.inputs))
   if not store.has_finished(key, request.name) {
-    round = rounds.join(store, key)
+    round = rounds.join(store, key, parent.map(waiter => Wait { waiter, wanted: request.name }))
     shared_outcome = round.wait()
     if shared_outcome is some(:failed(failure)) { command.show(failure.printed) }
     outcome = shared_outcome else lead(store, request, key, round)

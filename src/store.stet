@@ -4,6 +4,7 @@
 //   work/NAME/ID/NAME     A draft, which a command is writing.
 //   rounds/KEY            The file that callers wait on, and read the outcome from.
 //   names/NAME            Locked by whoever is building that name.
+//   waits/KEY.ID          Says that a build is waiting in the round for KEY.
 //   lock                  Locked briefly, to join a round or end one.
 //
 // Locks are taken in that order: a round's, a name's, and then the store's.
@@ -17,7 +18,7 @@ import ./request { Name }
 pub type Store { pub readonly root: Path }
 
 pub fn Store.open(folder: Path) -> Store {
-  for section in ["done", "rounds", "names"] { io.make_folders("{folder}/{section}") }
+  for section in ["done", "rounds", "names", "waits"] { io.make_folders("{folder}/{section}") }
   Store { root: system.any_path(io.real_path(folder)) }
 }
 
@@ -44,6 +45,17 @@ pub fn wait_for_lock(file: io.File) {
 }
 
 pub fn Store.round_file(self, key: Key) -> Path { "{@root}/rounds/{key}" }
+
+pub fn Store.new_wait_file(self, key: Key) -> Path { "{@root}/waits/{key}.{unique_id()}" }
+
+pub fn Store.wait_files(self, of_key: Key? = none) -> List<Path> {
+  var paths = List<Path>()
+  for name in io.list_names("{@root}/waits") {
+    if of_key is none or name.cut('.').0 == of_key { paths.push("{@root}/waits/{name}") }
+  }
+
+  paths
+}
 
 pub fn Store.finished(self, key: Key, name: Name) -> Path { "{@root}/done/{key}/{name}" }
 

@@ -1,0 +1,79 @@
+// Builds that ask for other outputs.
+import sim
+import tasks
+import server/scenarios { CommandResult, read_file, run_command, write_file }
+import ./scene { marks, received, with_tool }
+
+with scenarios
+
+// Each rule is a name and its steps, as in "a: write:x need:b".
+fn with_rules(rules: [Str], scene: fn()) {
+  with_tool(() => {
+    for rule in rules {
+      (name, some(steps)) = rule.cut(':') else panic("a rule has a colon")
+      write_file("{name}.steps", steps)
+    }
+
+    scene()
+  })
+}
+
+fn ask(name: Str) -> CommandResult {
+  run_command("{name} -- steps {read_file("{name}.steps") else panic("it has a rule")}")
+}
+
+fn ask_together(names: [Str]) -> List<CommandResult> {
+  sim.set_max_delay(100ms)
+  simulate(only: [], () => tasks.map_index(names.size, i => ask(names[i])))
+}
+
+test "builds that need the same output share it, and none is refused" {
+  with_rules(
+    ["a: need:b need:c", "b: write:b need:d", "c: write:c need:d", "d: mark:x write:d"],
+    () => {
+      expect ask_together(["a", "c", "d"]).map(received) == ["bdcd", "cd", "d"]
+      expect marks() == "x"
+    },
+  )
+}
+
+test "a circle within one script is refused and described" {
+  with_rules(["a: need:b", "b: need:c", "c: need:a"], () => {
+    expect ask("a") == CommandResult {
+      exit_code: 1,
+      stderr: """
+        build-once: circular wait: c -> a -> b -> c
+        build-once: c failed: the command exited with 1
+        build-once: b failed: the command exited with 1
+        build-once: a failed: the command exited with 1
+
+        """,
+    }
+  })
+}
+
+test "a build that asks for its own name is refused, whatever the command" {
+  with_rules(["a: write:x"], () => {
+    expect run_command("a -- steps need:a").stderr
+      .starts_with("build-once: circular wait: a -> a\n")
+  })
+}
+
+test "of two scripts that would wait for each other, one is refused, and both see why" {
+  with_rules(["a: sleep:2 need:b", "b: sleep:2 need:a"], () => {
+    results = ask_together(["a", "b"])
+    expect results.all(result => result.exit_code == 1)
+    [told_a, told_b] = results.map(result => "{result.stderr.cut('\n').0}") else panic("two asked")
+    expect told_a == told_b
+    expect told_a is "build-once: circular wait: a -> b -> a"
+      | "build-once: circular wait: b -> a -> b"
+  })
+}
+
+test "however the callers of a circle arrive, each of them is told of it" {
+  with_rules(["a: need:b", "b: need:c", "c: need:a"], () => {
+    for result in ask_together(["a", "b", "c"]) {
+      expect result.exit_code == 1 and result.stderr.starts_with("build-once: circular wait: ")
+    }
+  })
+}

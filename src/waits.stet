@@ -1,0 +1,60 @@
+// The record of what each build is waiting for. It's only read or changed under the store's lock,
+// so of two waits that would make a circle together, the second always sees the first.
+//
+// A wait is a file that its caller keeps locked. One that isn't locked was left by a caller that
+// has been killed, and doesn't count.
+import bytes { Bytes }
+import io
+import ./circles { Wait }
+import ./recipe { Key }
+import ./store { Store }
+
+pub data Circle { names: List<Text> }
+
+// Records a wait in the round for `key`, unless it would close a circle. It counts until the result
+// is dropped, or that round ends.
+pub fn record(store: Store, key: Key, wait: Wait) -> io.File {
+  claim before write(_, recorded) {
+    recorded == wait and last current returned others and circles.closed_by(others, wait) is none
+  }
+
+  claim if succeeds { write returned _ }
+  claim if fails Circle(_) {
+    last current returned others and circles.closed_by(others, wait) is not none
+  }
+
+  if circles.closed_by(current(store), wait) is some(names) { fail Circle { names } }
+  write(store.new_wait_file(key), wait)
+}
+
+// A round's waiters may be slow to wake, but once it has an outcome they hold nobody up.
+pub fn forget_round(store: Store, key: Key) {
+  for path in store.wait_files(of_key: key) { io.remove(path, durable: false) }
+}
+
+fn write(path: Path, wait: Wait) -> io.File {
+  file = io.create_new(path, replacing: none)
+  file.add(bytes.encode(wait))
+  file.lock(wait: 0s)
+  file
+}
+
+// Returns the waits that count, and removes the others.
+fn current(store: Store) -> List<Wait> {
+  var found = List<Wait>()
+  for path in store.wait_files() {
+    file = io.open(path)
+    if is_locked(file) {
+      found.push(bytes.try_decode<Wait>(file.read_all()) else fail file.error(:invalid))
+    } else {
+      io.remove(path, durable: false)
+    }
+  }
+
+  found
+}
+
+fn is_locked(file: io.File) -> Bool {
+  file.lock(wait: 0s, shared: true) catch io.Error { reason: :busy, .. } { return true }
+  false
+}
