@@ -2,7 +2,8 @@
 mkdir bin
 ln -s "$PROGRAM" bin/build-once
 PATH=$PWD/bin:$PATH
-unset BUILD_ONCE_DIR
+unset BUILD_ONCE_DIR BUILD_ONCE_PARENT BUILD_ONCE_PARENT_DIR
+top=$PWD
 
 fail() { echo "$*"; exit 1; }
 
@@ -29,6 +30,12 @@ wait_for() {
   done
   fail "still not true: $*"
 }
+
+# new_case NAME: moves to an empty folder.
+new_case() { mkdir "$top/$1"; cd "$top/$1"; }
+
+# A line for a build's script. It waits for the file go, so that the test decides when it goes on.
+gate='for _ in $(seq 1200); do [ -e go ] && break; sleep 0.05; done'
 
 # start ID ARGUMENT...: calls the tool in the background. Its results go in ID.out, ID.err and ID.code.
 start() {

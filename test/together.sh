@@ -2,12 +2,6 @@
 # Many callers at once, with real locks and real kills.
 set -eu
 . "$(dirname "$0")/helpers.sh"
-top=$PWD
-
-new_case() { mkdir "$top/$1"; cd "$top/$1"; }
-
-# Each build waits for the file go, so that the test decides when it ends.
-gate='for _ in $(seq 1200); do [ -e go ] && break; sleep 0.05; done'
 
 new_case crowd
 for i in $(seq 100); do start $i a -- sh -c "echo ran >> runs; $gate; echo whole > \$BUILD_ONCE_OUT"; done

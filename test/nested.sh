@@ -1,0 +1,56 @@
+#!/bin/sh
+# Real builds that call the tool again.
+set -eu
+. "$(dirname "$0")/helpers.sh"
+
+# Twenty builds each ask for the next at the same moment. The one that's refused carries on without,
+# so all the others get what they asked for.
+new_case ring
+cat > link <<END
+touch started.\$1; $gate
+next=\$(((\$1 + 1) % 20))
+build-once \$next -- sh link \$next > /dev/null
+echo \$? > "\$BUILD_ONCE_OUT"
+END
+for i in $(seq 0 19); do start $i $i -- sh link $i; done
+for i in $(seq 0 19); do wait_for test -e started.$i; done
+touch go
+wait
+expect_same "$(sort -u ./*.code)" 0
+expect_same "$(cat $(cat ./*.out) | sort | tr -d '\n')" 00000000000000000003
+expect_same "$(cat ./*.err | grep -o -- ' -> ' | wc -l)" 20
+expect_same "$(ls .build-once/waits)$(ls .build-once/rounds)" ''
+
+# An inner call finds its circle from another folder, and with another BUILD_ONCE_DIR.
+new_case elsewhere
+expect_exit 1 build-once a -- sh -c 'mkdir sub; cd sub; BUILD_ONCE_DIR=other build-once a -- true'
+expect_text err 'circular wait: a -> a'
+
+# The build of a gives up on b, so b may then wait for a.
+new_case gave_up
+b="touch started; $gate; build-once a -- sh -c 'echo a > \$BUILD_ONCE_OUT' > \$BUILD_ONCE_OUT"
+start b b -- sh -c "$b"
+wait_for test -e started
+start a a -- sh -c 'build-once b -- sh -c "$0" & echo $! > pid; wait; touch go; sleep 1; exit 1' "$b"
+wait_for callers_in_rounds 3
+wait_for test -s pid
+kill -KILL "$(cat pid)"
+wait
+expect_same "$(cat b.code b.err) $(cat "$(cat "$(cat b.out)")")" '0 a'
+
+# Killing a builder kills the inner builder that its command started. That one is replaced too, and
+# doesn't live long enough to report its own command's death as a failure.
+for round in $(seq 10); do
+  new_case killed_$round
+  inner="echo ran >> runs; $gate; echo whole > \$BUILD_ONCE_OUT"
+  build-once outer -- sh -c 'setsid build-once inner -- sh -c "$0"' "$inner" &
+  builder=$!
+  wait_for test -s runs
+  for i in 1 2 3; do start $i inner -- sh -c "$inner"; done
+  wait_for callers_in_rounds 5
+  kill -KILL $builder
+  wait_for awk 'END { exit NR < 2 }' runs
+  touch go
+  wait
+  expect_same "$(sort -u ./*.code) $(wc -l < runs) $(cat "$(sort -u ./*.out)")" '0 2 whole'
+done
