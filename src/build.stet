@@ -1,5 +1,6 @@
 // One build: the command, the checks on what it made, and its publication.
 import io
+import ./ancestry
 import ./command
 import ./inputs
 import ./recipe { Key }
@@ -51,6 +52,7 @@ fn make(store: Store, request: Request, key: Key, turn: io.File, edit printed: T
   if not before.is_empty() { inputs.wait_for_tick() }
 
   draft = store.new_draft(request.name)
+  ancestry.note_builder(store, request.name)
   if command.run(store, request, draft, turn, edit printed) is some(reason) { return reason }
   if inputs.first_changed(request.inputs, before) is some(input) {
     return "the input {input} changed during the build"

@@ -2,6 +2,7 @@
 import io
 import settings
 import system
+import ./ancestry
 import ./request { Request }
 import ./rounds
 import ./sharing
@@ -31,8 +32,7 @@ fn answer(wanted: Request) {
   store = Store.open(
     settings.path("BUILD_ONCE_PARENT_DIR") else settings.path("BUILD_ONCE_DIR") else ".build-once"
   )
-  parent = Env.get("BUILD_ONCE_PARENT").map(name => "{name}")
-  path = sharing.obtain(store, wanted, parent)
+  path = sharing.obtain(store, wanted, ancestry.enclosing_build(store))
   io.write_stdout(system.raw_name_bytes("{path.display()}\n"))
 }
 

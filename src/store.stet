@@ -2,6 +2,7 @@
 //
 //   done/KEY/NAME         A finished output. It arrives by a rename, and is never replaced.
 //   work/NAME/ID/NAME     A draft, which a command is writing.
+//   work/NAME/builder     Says which process started that command.
 //   rounds/KEY            The file that callers wait on, and read the outcome from.
 //   names/NAME            Locked by whoever is building that name.
 //   waits/KEY.ID          Says that a build is waiting in the round for KEY.
@@ -18,7 +19,10 @@ import ./request { Name }
 pub type Store { pub readonly root: Path }
 
 pub fn Store.open(folder: Path) -> Store {
-  for section in ["done", "rounds", "names", "waits"] { io.make_folders("{folder}/{section}") }
+  for section in ["done", "work", "rounds", "names", "waits"] {
+    io.make_folders("{folder}/{section}")
+  }
+
   Store { root: system.any_path(io.real_path(folder)) }
 }
 
@@ -68,6 +72,10 @@ pub fn Store.new_draft(self, name: Name) -> Path {
   io.make_folders(folder, durable: false)
   "{folder}/{name}"
 }
+
+pub fn Store.builder_note(self, name: Str) -> Path { "{@root}/work/{name}/builder" }
+
+pub fn Store.names_with_drafts(self) -> List<Text> { io.list_names("{@root}/work") }
 
 // A draft that can't be removed only wastes space, which is no reason to fail a build.
 pub fn Store.discard_drafts(self, name: Name) {

@@ -26,6 +26,11 @@ new_case elsewhere
 expect_exit 1 build-once a -- sh -c 'mkdir sub; cd sub; BUILD_ONCE_DIR=other build-once a -- true'
 expect_text err 'circular wait: a -> a'
 
+# It also finds it after its variables have been cleared.
+new_case cleared
+expect_exit 1 build-once a -- env -i "$PROGRAM" b -- timeout 60 env -i "$PROGRAM" a -- true
+expect_text err 'circular wait: b -> a -> b'
+
 # The build of a gives up on b, so b may then wait for a.
 new_case gave_up
 b="touch started; $gate; build-once a -- sh -c 'echo a > \$BUILD_ONCE_OUT' > \$BUILD_ONCE_OUT"
