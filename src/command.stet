@@ -24,6 +24,10 @@ pub fn run(
   turn: io.File,
   edit printed: Tail,
 ) -> Text? {
+  claim if succeeds and result is none {
+    last exec.run_streaming returned ran and ran.status is :exited(0)
+  }
+
   lent_turn = match Exec.from_file(turn.handle, 0) {
     :ok(descriptor) => descriptor
     :failed(reason) => fail turn.error(reason)
@@ -48,13 +52,19 @@ pub fn run(
     show(chunk)
     printed.add(chunk)
   }) catch e {
-    return describe(e)
+    return match e.reason {
+      :exited(code) => exit_message(code)
+      :killed(signal) => signal_message(signal)
+      :output_incomplete =>
+        "the command left a process running, which may not have finished the output"
+      else => "can't run {e}"
+    }
   }
 
   match ran.status {
     :exited(0) => none
-    :exited(code) => "the command exited with {code}"
-    :killed(signal) => "the command was killed by signal {signal}"
+    :exited(code) => exit_message(code)
+    :killed(signal) => signal_message(signal)
     else => panic("a run fails unless its command ended by itself")
   }
 }
@@ -62,10 +72,6 @@ pub fn run(
 // Standard output is kept for the path. If nobody can see the messages, the build still goes on.
 pub fn show(printed: [u8]) { _ = Stderr.write(printed) }
 
-fn describe(e: exec.RunError) -> Text {
-  if e.reason is :output_incomplete {
-    return "the command left a process running, which may not have finished the output"
-  }
+fn exit_message(code: Int) -> Text { "the command exited with {code}" }
 
-  "can't run {e}"
-}
+fn signal_message(signal: Int) -> Text { "the command was killed by signal {signal}" }

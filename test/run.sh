@@ -35,6 +35,14 @@ expect_same "$(cat "$(build-once a -- sh -c "$late" 0.1)" | tr -d "\n")" firstse
 expect_exit 1 build-once a -- sh -c "$late" 60
 expect_text err 'left a process running'
 
+# If the command failed as well, that's the better reason to give.
+expect_exit 1 build-once a -- sh -c 'sleep 60 & exit 7'
+expect_text err 'a failed: the command exited with 7'
+
+# Nothing is published if the process that tracks the command is killed, and so can't say how it ended.
+expect_exit 1 build-once a -- sh -c 'echo half > "$BUILD_ONCE_OUT"; kill -KILL $PPID'
+expect_text err 'a failed: the command was killed by signal 9'
+
 expect_same "$(ls .build-once/work)" ''
 
 # An edit is noticed even if the contents and the modification time are put back.
