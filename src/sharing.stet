@@ -14,7 +14,11 @@ pub fn obtain(store: Store, request: Request, parent: Text?) -> Path {
   claim build.attempt.calls.size <= 1
   claim before build.attempt(_, _, _, _) { last Round.wait returned none }
 
-  // One that's told of a failure gets no path.
+  // It gets no path if its own build failed, or if it's told that another's did.
+  claim if succeeds {
+    every build.attempt(_, _, _, _) returned own { own is :built }
+  }
+
   claim if succeeds {
     every Round.wait(_) returned told { told is none | some(:built) }
   }
