@@ -93,6 +93,8 @@ proof fn avoids_new_wait(waits: [Wait], new: Wait, reached: Map<Text, List<Text>
 
   if names.find_where(name => reached.has(name)) is some(at) {
     stays_reached(waits + [new], reached, names, at, names.size - 1)
+
+    // The last name is also the first, so all of them are reached.
     prove every i in 0..names.size { reached.has(names[i]) } by {
       stays_reached(waits + [new], reached, names, 0, i)
     }
