@@ -26,7 +26,7 @@ pub fn received(call: CommandResult) -> Text? {
 // The marks that `mark:` steps have left, in order.
 pub fn marks() -> Text { read_file("marks") else "" }
 
-fn run_program(name: Str) -> u8 {
+pub fn run_program(name: Str) -> u8 {
   if name == "build-once" { return main.main() }
   run_steps() catch e { io.report(99, "steps: {e}") }
 }

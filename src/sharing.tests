@@ -1,9 +1,11 @@
 // Several callers at once.
 import sim
 import tasks
+import unix
 import server/scenarios {
-  CommandResult, current_failure, run_command, start_command, wait, write_file,
+  CommandResult, current_failure, process_with_pid, run_command, start_command, wait, write_file,
 }
+import ./main
 import ./scene { marks, received, with_tool }
 
 with scenarios
@@ -127,17 +129,44 @@ test "a replacement that fails before the other waiters wake isn't replaced in t
   })
 }
 
-test "whichever process is killed, and whenever, the callers that are left get an answer" {
-  with_tool(() => {
-    call = "a -- steps write:first sleep:1 write:second"
-    results = simulate(only: [:process_crash], () => tasks.map_index(3, _ => run_command(call)))
-    command_was_killed =
-      current_failure() is some(:process_crash(process)) and not process.words().has("--")
-    for result in results {
-      expect received(result) == "firstsecond"
-        or result.exit_code == 137
-        or (command_was_killed
-          and result.stderr == "build-once: a failed: the command was killed by signal 9\n")
-    }
-  })
+// The process of each command that has started, and of its builder.
+port Commands {
+  add(command: Int, builder: Int)
+}
+
+shared type CommandList { pids: List<(Int, Int)> = [] }
+
+CommandList is Commands {
+  fn add(edit self, command: Int, builder: Int) { @pids.push((command, builder)) }
+}
+
+fn was_killed(pid: Int) -> Bool { process_with_pid(pid).exit_code() == 137 }
+
+test "whichever process is killed, and whenever, the callers that are left get an answer"
+    with Commands = CommandList {} {
+  scenarios.run(
+    main.main,
+    autostart: false,
+    other_programs: name => {
+      Commands.add(Process.pid(), Process.identity().parent)
+      scene.run_program(name)
+    },
+    () => {
+      call = "a -- steps write:first sleep:1 write:second"
+      results = simulate(only: [:process_crash], () => tasks.map_index(3, _ => run_command(call)))
+
+      // `current_failure` names only the first of two victims.
+      command_was_killed = (current_failure() is some(:process_crash(process))
+          and not process.words().has("--"))
+        or Commands.pids.any(
+          ((command, builder)) => was_killed(command) and not was_killed(builder)
+        )
+      for result in results {
+        expect received(result) == "firstsecond"
+          or result.exit_code == 137
+          or (command_was_killed
+            and result.stderr == "build-once: a failed: the command was killed by signal 9\n")
+      }
+    },
+  )
 }
