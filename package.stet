@@ -7,4 +7,4 @@ limits src/main.stet
   may edit $BUILD_ONCE_PARENT_DIR, $BUILD_ONCE_DIR or .build-once
   may run anything
   only src/command may use exec.any_program
-  only src/build may use src/store.Store.publish, src/command.run
+  only src/build may use src/command.run

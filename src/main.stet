@@ -3,11 +3,16 @@ import io
 import settings
 import system
 import ./ancestry
+import ./build
 import ./request { Request }
 import ./rounds
 import ./sharing
 import ./store { Store }
 import ./waits
+
+// The claims on these two functions say when they may publish a file or record a wait.
+claim never uses Store.publish except [build.make]
+claim never uses waits.write except [waits.record]
 
 const usage = """
   usage: build-once NAME [INPUT...] -- COMMAND [ARGUMENT...]

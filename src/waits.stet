@@ -19,8 +19,8 @@ pub fn record(store: Store, key: Key, wait: Wait) -> io.File {
   }
 
   claim if succeeds { write returned _ }
-  claim if fails Circle(_) {
-    last current returned others and circles.closed_by(others, wait) is not none
+  claim if fails Circle(circle) {
+    last current returned others and circles.closed_by(others, wait) == circle.names
   }
 
   if circles.closed_by(current(store), wait) is some(names) { fail Circle { names } }
