@@ -19,3 +19,24 @@
 4. If the build that I'm waiting for fails, I get its error, and I don't run it again.
 5. If the builder is killed, exactly one of its waiters takes over, and the rest share that outcome.
 6. I never wait forever in a circle: the wait that would close it is refused, and no other is.
+
+## Other rules
+- A name is one file name, which can't start with a dash. Inputs and outputs are regular files, and
+  an input may be a link to one.
+- Two calls want the same file if their names, their commands' words and their inputs' real paths and
+  contents match, in order. The working folder and the environment don't count.
+- A failure isn't remembered: a caller that comes after it builds again.
+- During a build, touching an input, changing its mode or making a hard link to it counts as a change,
+  and so does an edit that's undone. A folder above it that's swapped and swapped back isn't noticed.
+- A caller whose input gets new contents while it waits to become the builder fails without building.
+- A command has no input and no terminal, and all that it prints goes to the builder's standard error.
+  If it fails, its waiters are shown the last 1 MiB of that.
+- What a command started may run for 2 s after it exits. Anything left is then killed, and the build
+  fails. All of it is killed at once if the builder is, including inner builders.
+- A command inherits the lock on its output's name as descriptor 100.
+- No wait has a time limit.
+- Circles go by name, so a build can't wait for its own name, even with another command.
+- A call from a build uses that build's store, whatever its BUILD_ONCE_DIR says. If its variables
+  were cleared, it still counts as part of that build, provided that it uses the same store.
+- If a builder can't write its outcome, as on a full disk, a waiter takes over as if it had been killed.
+- A power cut may lose a finished output, which is then built again. It never leaves a part of one.
