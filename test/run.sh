@@ -41,6 +41,11 @@ expect_text err 'a failed: the command exited with 7'
 
 # Nothing is published if the process that tracks the command is killed, and so can't say how it ended.
 expect_exit 1 build-once a -- sh -c 'echo half > "$BUILD_ONCE_OUT"; kill -KILL $PPID'
+expect_same "$(cat out)" ''
+
+# That kill may come before the start is even reported. Once the command's output shows, it has been.
+expect_exit 1 build-once a -- sh -c 'echo half > "$BUILD_ONCE_OUT"; echo started
+  until grep -q started err; do sleep 0.05; done; kill -KILL $PPID'
 expect_text err 'a failed: the command was killed by signal 9'
 
 expect_same "$(ls .build-once/work)" ''
