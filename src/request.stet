@@ -19,6 +19,12 @@ fn is_file_name(text: Str) -> Bool {
 
 // Reads `NAME [INPUT...] -- COMMAND [ARGUMENT...]`.
 pub fn parse(words: [Text]) -> Request {
+  // No word is dropped or moved, and the command starts at the first `--`.
+  claim if succeeds {
+    words == [result.name] + result.inputs + ["--", result.program] + result.arguments
+      and not result.inputs.has("--")
+  }
+
   dashes = words.find("--") else fail Mistake.no_command
   name = words[..dashes].first() else fail Mistake.no_name
   program = words.get(dashes + 1) else fail Mistake.no_command
