@@ -14,7 +14,7 @@ const max_shared_bytes = 1 << 20
 
 // `turn` is the lock on the output's name.
 pub fn attempt(store: Store, request: Request, key: Key, turn: io.File) -> Outcome {
-  claim if result is :built { make returned none }
+  claim if result is :built { Store.publish(store, _, key, request.name) returned _ }
 
   var printed = Tail.new(max_shared_bytes)
   problem: Text? = make(store, request, key, turn, edit printed) catch e { "{e}" }
@@ -45,7 +45,7 @@ fn make(store: Store, request: Request, key: Key, turn: io.File, edit printed: T
 
   claim before command.run(_, _, _, _, _) { not inputs.first_changed called }
 
-  claim if succeeds and result is none { Store.publish returned _ }
+  claim if succeeds and result is none { Store.publish(store, _, key, request.name) returned _ }
 
   before = inputs.survey(request.inputs)
   if recipe.key(request, before) != key { return "an input changed before the build" }

@@ -13,6 +13,10 @@ const straggler_time = 2s
 // Well clear of the descriptors that scripts pick for themselves.
 const lock_descriptor = 100
 
+spec fn is_set(options: exec.Start, name: Str, value: Str) -> Bool {
+  options.env.filter(variable => variable.name == name).map(variable => variable.value) == [value]
+}
+
 // Returns why the command failed, or none if it and all that it started have ended well.
 //
 // The command's processes get a copy of `turn`, the lock on the output's name. So if this program
@@ -26,6 +30,13 @@ pub fn run(
 ) -> Text? {
   claim if succeeds and result is none {
     last exec.run_streaming returned ran and ran.status is :exited(0)
+  }
+
+  // It's the caller's own command that runs, and it's told to write to the draft.
+  claim exec.run_streaming.calls.size <= 1
+  claim before exec.run_streaming(command, options, _, _, _, _) {
+    identical(command, exec.any_program(request.program, request.arguments))
+      and is_set(options, "BUILD_ONCE_OUT", draft.display())
   }
 
   lent_turn = match Exec.from_file(turn.handle, 0) {

@@ -41,7 +41,29 @@ fn answer(wanted: Request) {
   io.write_stdout(system.raw_name_bytes("{path.display()}\n"))
 }
 
+spec fn line_of(path: Path) -> [u8] { system.raw_name_bytes("{path.display()}\n") }
+
 fn main() -> u8 {
+  // The request is what the command line says,
+  claim before sharing.obtain(_, wanted, _) {
+    any Env.args() returned args {
+      request.parse(args.map(word => "{word}")) returns parsed and parsed == wanted
+    }
+  }
+
+  // and its path is all that a successful call prints.
+  claim if result == 0 {
+    (any sharing.obtain(_, _, _) returned path { io.printed() == line_of(path) })
+      or any Env.args() returned args { args.map(word => "{word}") is ["--help" | "-h"] }
+  }
+
+  // No other path is printed, even by a call that fails.
+  claim never uses Stdout except [io.write_stdout, Console.print]
+  claim before Console.print(text) { text == usage }
+  claim before io.write_stdout(line) {
+    any sharing.obtain(_, _, _) returned path { line == line_of(path) }
+  }
+
   words = Env.args().map(word => "{word}")
   if words is ["--help" | "-h"] {
     Console.print(usage)

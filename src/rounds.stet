@@ -23,7 +23,7 @@ Outcome is Bytes
 claim every outcome: Outcome { bytes.try_decode<Outcome>(bytes.encode(outcome)) == outcome }
 
 // `recorded_wait` is only here to be kept open.
-pub type Round { key: Key, file: io.File, recorded_wait: io.File? }
+pub type Round { pub readonly key: Key, file: io.File, recorded_wait: io.File? }
 
 // A caller that's part of a build passes that build's wait, and is refused if it closes a circle.
 pub fn join(store: Store, key: Key, wait: Wait? = none) -> Round {

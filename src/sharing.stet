@@ -4,12 +4,35 @@ import ./circles { Wait }
 import ./command
 import ./inputs
 import ./recipe { Key }
-import ./request { Request }
+import ./request { Name, Request }
 import ./rounds { Outcome, Round }
 import ./store { Store }
 
+// This caller found the output in its place, or put it there.
+spec fn saw_published(store: Store, key: Key, name: Name) -> Bool {
+  Store.has_finished(store, key, name) returned true
+    or Store.publish(store, _, key, name) returned _
+}
+
 // Returns the path of the finished output. `parent` names the build that this call is part of.
 pub fn obtain(store: Store, request: Request, parent: Text?) -> Path {
+  // The path is the one for this request and the inputs that it saw. A file has been published
+  // there, as this caller saw for itself or was told in the round for that key.
+  claim if succeeds {
+    any inputs.survey(paths) returned seen {
+      own_key = recipe.key(request, seen)
+      paths == request.inputs
+        and identical(result, store.finished(own_key, request.name))
+        and (saw_published(store, own_key, request.name)
+          or any Round.wait(round) returned some(:built) { round.key == own_key })
+    }
+  }
+
+  // A builder only tells its round that a file is there if it saw that.
+  claim before Round.end(round, _, outcome) {
+    if outcome is :built { saw_published(store, round.key, request.name) }
+  }
+
   // A caller builds at most once, and only if its round turned out to have no outcome.
   claim build.attempt.calls.size <= 1
   claim before build.attempt(_, _, _, _) { last Round.wait returned none }

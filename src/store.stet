@@ -63,7 +63,15 @@ pub fn Store.wait_files(self, of_key: Key? = none) -> List<Path> {
 
 pub fn Store.finished(self, key: Key, name: Name) -> Path { "{@root}/done/{key}/{name}" }
 
-pub fn Store.has_finished(self, key: Key, name: Name) -> Bool { io.exists(@finished(key, name)) }
+pub fn Store.has_finished(self, key: Key, name: Name) -> Bool {
+  claim if succeeds {
+    last io.exists(path) returned found
+      and identical(path, @finished(key, name))
+      and result == found
+  }
+
+  io.exists(@finished(key, name))
+}
 
 // Returns a path for a command to write to. It has never been used, so a process that survives from
 // an earlier build can't write there.
@@ -86,6 +94,13 @@ pub fn Store.discard_drafts(self, name: Name) {
 
 // The rename syncs the draft first, so not even a power cut leaves a part of it as finished.
 pub fn Store.publish(self, draft: Path, key: Key, name: Name) {
+  claim never uses files except [io.make_folders, io.rename]
+  claim before io.rename(from, to, is_durable) {
+    identical(from, draft) and identical(to, @finished(key, name)) and is_durable
+  }
+
+  claim if succeeds { io.rename returned _ }
+
   io.make_folders("{@root}/done/{key}")
   io.rename(draft, @finished(key, name))
 }
