@@ -32,9 +32,17 @@ fn make(store: Store, request: Request, key: Key, turn: io.File, edit printed: T
   claim before command.run(_, _, _, _, _) { inputs.survey returned _ }
   claim before inputs.survey(_) { not command.run called }
 
-  // only if that command succeeded,
+  // with a tick of the clock in between, so that no edit can leave a stamp as it was,
+  claim before command.run(_, _, _, _, _) {
+    request.inputs.is_empty()
+      or after inputs.survey(_) returned _ { inputs.wait_for_tick returned _ }
+  }
+
+  // only if that command succeeded and wrote a regular file,
   claim before Store.publish(_, draft, _, _) {
     last command.run(_, request, draft, _, _) returned none
+      and last io.stat_no_follow(draft) returned some(found)
+      and found.kind is :file
   }
 
   // and only if those inputs were found unchanged after it.

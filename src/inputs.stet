@@ -1,9 +1,9 @@
 // Looks at a caller's input files, to tell whether they have changed.
+import clock
 import file_details
 import io
 import sha256
 import system
-import tasks
 import unix
 
 // What an output depends on. The path is absolute, so callers in different folders agree on it.
@@ -18,14 +18,43 @@ pub data Sighting { contents: Contents, file: Stamp, link: Stamp }
 // Linux before 6.13 takes a file's times from a clock that may only tick every 10 ms.
 const clock_tick = 20ms
 
-pub fn survey(paths: [Text]) -> List<Sighting> { paths.map(path => look_at(path)) }
+// Each of `paths` was looked at during this call, and was seen as in `sightings`.
+spec fn were_seen(paths: [Text], sightings: [Sighting]) -> Bool {
+  paths.size == sightings.size and every i in 0..paths.size {
+    any look_at(path) returned seen { path == paths[i] and seen == sightings[i] }
+  }
+}
+
+pub fn survey(paths: [Text]) -> List<Sighting> {
+  claim if succeeds { were_seen(paths, result) }
+
+  paths.map(path => look_at(path))
+}
 
 // Returns once any further edit is sure to change a stamp.
-pub fn wait_for_tick() { _ = tasks.sleep(clock_tick) }
+pub fn wait_for_tick() {
+  claim if succeeds {
+    any Timer.sleep(time) returned :woke { time > 10ms }
+  }
+
+  if Timer.sleep(clock_tick) is not :woke { panic("nothing cancels a build, or limits its time") }
+}
 
 // Returns the first of `paths` that is gone, or isn't as it was in their survey.
 pub fn first_changed(paths: [Text], earlier: [Sighting]) -> Text? {
   require paths.size == earlier.size
+
+  // None means that every one was looked at again, and nothing about it differed.
+  claim if succeeds and result is none { were_seen(paths, earlier) }
+
+  // An input is only blamed if it's gone or different.
+  claim if succeeds and result is some(blamed) {
+    any i in 0..paths.size {
+      paths[i] == blamed
+        and (look_at(blamed) failed io.Error { reason: :missing, .. }
+          or any look_at(path) returned seen { path == blamed and seen != earlier[i] })
+    }
+  }
 
   for index, path in paths {
     now = look_at(path) catch io.Error { reason: :missing, .. } { return path }
@@ -36,11 +65,20 @@ pub fn first_changed(paths: [Text], earlier: [Sighting]) -> Text? {
 }
 
 fn look_at(given: Str) -> Sighting {
+  // The stamp comes first, so that an edit during the read shows at the next look.
+  claim before io.File.read_with(_, _, _, _) { file_details.metadata_of returned _ }
+  claim if succeeds {
+    (last file_details.open_regular_file(path) returned _
+        and identical(path, system.any_path(given)))
+      and (last file_details.metadata_of returned found
+        and result.file.changed == found.changed
+        and result.file.inode == found.inode
+        and result.file.device == found.device)
+  }
+
   path = system.any_path(given)
   link = file_details.metadata(path, follow: false) else fail io.error(path, :missing)
   file = file_details.open_regular_file(path)
-
-  // The stamp comes first, so that an edit during the read shows at the next look.
   metadata = file_details.metadata_of(file)
   var hash = sha256.Sha256.new()
   file.read_with(chunk => hash.add(chunk))

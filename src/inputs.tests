@@ -58,6 +58,23 @@ test "an output whose input changed during the build is given to nobody" {
   })
 }
 
+test "each of several inputs counts, before a build and during it" {
+  with_tool(() => {
+    for name in ["x", "y", "z"] { write_file(name, "-") }
+    call = "a x y z -- steps copy:x copy:y copy:z sleep:2"
+    expect received(run_command(call)) == "---"
+
+    (edited, expected) = each(("x", "+--"), ("y", "-+-"), ("z", "--+"))
+    write_file(edited, "?")
+    builder = start_command(call)
+    wait(1s)
+    write_file(edited, "+")
+    expect builder.wait_for_exit(1m) == 1
+    expect builder.stderr() == "build-once: a failed: the input {edited} changed during the build\n"
+    expect received(run_command(call)) == expected
+  })
+}
+
 test "whenever an input is edited, each output is kept under the contents that it came from" {
   with_tool(() => {
     call = "a in -- steps copy:in"
