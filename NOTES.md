@@ -27,7 +27,8 @@
   contents match, in order. The working folder and the environment don't count.
 - A failure isn't remembered: a caller that comes after it builds again.
 - During a build, touching an input, changing its mode or making a hard link to it counts as a change,
-  and so does an edit that's undone. A folder above it that's swapped and swapped back isn't noticed.
+  and so does an edit that's undone, or replacing any symbolic link on the way to it. A real folder
+  above it that's swapped and swapped back isn't noticed.
 - A caller whose input gets new contents while it waits to become the builder fails without building.
 - A command has no input and no terminal, and all that it prints goes to the builder's standard error.
   If it fails, its waiters are shown the last 1 MiB of that.

@@ -5,6 +5,7 @@ import io
 import sha256
 import system
 import unix
+import ./links
 
 // What an output depends on. The path is absolute, so callers in different folders agree on it.
 pub data Contents { path: Text, digest: [u8; 32] }
@@ -12,8 +13,8 @@ pub data Contents { path: Text, digest: [u8; 32] }
 // Unlike a file's contents and its modification time, `changed` can't be put back after an edit.
 data Stamp { device: Int, inode: Int, changed: system.FileTime }
 
-// One input at one time. `link` differs from `file` if the caller named a symbolic link.
-pub data Sighting { contents: Contents, file: Stamp, link: Stamp }
+// One input at one time. `links` are the symbolic links that led to it.
+pub data Sighting { contents: Contents, file: Stamp, links: List<Stamp> }
 
 // Linux before 6.13 takes a file's times from a clock that may only tick every 10 ms.
 const clock_tick = 20ms
@@ -77,14 +78,15 @@ fn look_at(given: Str) -> Sighting {
   }
 
   path = system.any_path(given)
-  link = file_details.metadata(path, follow: false) else fail io.error(path, :missing)
+  real_path = io.real_path(path)
+  followed = links.on_the_way_to(given, real_path)
   file = file_details.open_regular_file(path)
   metadata = file_details.metadata_of(file)
   var hash = sha256.Sha256.new()
   file.read_with(chunk => hash.add(chunk))
 
-  contents = Contents { path: io.real_path(path), digest: hash.digest() }
-  Sighting { contents, file: stamp(metadata), link: stamp(link) }
+  contents = Contents { path: real_path, digest: hash.digest() }
+  Sighting { contents, file: stamp(metadata), links: followed.map(link => stamp(link)) }
 }
 
 fn stamp(metadata: unix.Metadata) -> Stamp {

@@ -61,6 +61,27 @@ expect_exit 1 build-once b link -- sh -c 'ln -sf runs link; cp link "$BUILD_ONCE
 expect_text err 'the input link changed during the build'
 expect_same "$(cat "$(build-once b link -- sh -c 'cp link "$BUILD_ONCE_OUT"')")" old
 
+# That goes for a link that's reached through another, and for one that stands for a folder.
+mkdir v1 v2
+echo 1 > v1/f
+echo 2 > v2/f
+ln -s v1 current
+ln -s ../current/f v2/near
+ln -s "$PWD/v2/near" far
+for swap in 'current v2 v1' 'v2/near f ../current/f'; do
+  expect_exit 1 build-once c far -- sh -c 'ln -sfn $2 $1; cp far "$BUILD_ONCE_OUT"; ln -sfn $3 $1' - $swap
+  expect_text err 'the input far changed during the build'
+done
+
+# Other changes in those folders don't count.
+copy='touch v1/new v2/new; ln -s v2 unrelated; cp far "$BUILD_ONCE_OUT"'
+expect_same "$(cat "$(build-once c far current/../in -- sh -c "$copy")")" 1
+
+# The system's own links work too, and a loop of links is refused.
+expect_exit 0 build-once d /dev/stdin /proc/self/cwd/far -- sh -c "$hello" < in
+ln -s loop loop
+expect_exit 2 build-once d loop -- true
+
 # A pipe is refused, and not waited for.
 mkfifo pipe
 expect_exit 2 build-once b pipe -- true

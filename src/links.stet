@@ -1,0 +1,45 @@
+// Finds the symbolic links that decide which file a path leads to.
+import file_details
+import io
+import system
+import unix
+
+// Linux follows no more than this on the way to one file.
+const max_links = 40
+
+// Returns each link that's followed on the way to `given`, whether it stands for a folder, for the
+// file or for another link.
+pub fn on_the_way_to(given: Str, real_path: Str) -> List<unix.Metadata> {
+  // Most paths have none, and that's much quicker to tell than by looking at each of their names.
+  if real_path == given or real_path == "{io.real_path(".")}/{given.trim_prefix("./")}" {
+    return []
+  }
+
+  var links = List<unix.Metadata>()
+  var reached = if given.starts_with("/") { "" } else { "." }, left = names_last_first(given)
+  while left.pop() is some(name) {
+    path = system.any_path("{reached}/{name}")
+    found = file_details.metadata(path, follow: false) else fail io.error(path, :missing)
+    if found.kind is not :link or is_made_up(found) {
+      reached.add("/{name}")
+      continue
+    }
+
+    if links.size == max_links { fail io.error(path, :link) }
+    links.push(found)
+    target = system.decode_file_name(file_details.link_target(path))
+    if target.starts_with("/") { reached = "" }
+    left.append(names_last_first(target))
+  }
+
+  links
+}
+
+fn names_last_first(path: Str) -> List<Text> {
+  path.split('/').filter(name => name is not "" | ".").map(name => "{name}").reversed()
+}
+
+// The links in /proc, where /dev/stdin leads, have no lasting times, and may not hold a path.
+fn is_made_up(link: unix.Metadata) -> Bool {
+  file_details.metadata("/proc/self", follow: false)?.device == link.device
+}
