@@ -53,6 +53,9 @@ fn make(store: Store, request: Request, key: Key, turn: io.File, edit printed: T
 
   claim before command.run(_, _, _, _, _) { not inputs.first_changed called }
 
+  // The command is lent the lock on the name.
+  claim before command.run(_, _, _, lent, _) { lent.handle == turn.handle }
+
   claim if succeeds and result is none { Store.publish(store, _, key, request.name) returned _ }
 
   before = inputs.survey(request.inputs)

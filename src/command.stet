@@ -39,6 +39,14 @@ pub fn run(
       and is_set(options, "BUILD_ONCE_OUT", draft.display())
   }
 
+  // Its processes end with this one, and hold the lock until they have.
+  claim before exec.run_streaming(_, options, _, _, _, _) {
+    options.group is :tree(_)
+      and any Exec.from_file(file, _) returned :ok(lent) {
+        file == turn.handle and options.extra_fds == [lent.id()]
+      }
+  }
+
   lent_turn = match Exec.from_file(turn.handle, 0) {
     :ok(descriptor) => descriptor
     :failed(reason) => fail turn.error(reason)

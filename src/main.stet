@@ -10,8 +10,9 @@ import ./sharing
 import ./store { Store }
 import ./waits
 
-// The claims on these two functions say when they may publish a file or record a wait.
+// The claims on the listed functions say when a file may be published or a wait recorded.
 claim never uses Store.publish except [build.make]
+claim never uses build.make except [sharing.lead]
 claim never uses waits.write except [waits.record]
 
 const usage = """

@@ -59,6 +59,28 @@ pub fn obtain(store: Store, request: Request, parent: Text?) -> Path {
 }
 
 fn lead(store: Store, request: Request, key: Key, round: Round) -> Outcome {
+  // The last look for a finished file comes after the name is locked, and the build borrows that
+  // same lock, so it's still open when the file is published.
+  claim Store.lock_name.calls.size <= 1
+  claim before build.attempt(_, built, built_key, turn) {
+    built == request
+      and built_key == key
+      and any Store.lock_name(owner, name) returned held {
+        identical(owner, store) and name == request.name and held.handle == turn.handle
+      }
+  }
+
+  claim before Store.publish(_, _, published, name) {
+    published == key
+      and name == request.name
+      and after Store.lock_name(_, _) returned _ {
+        last Store.has_finished(store, key, name) returned false
+      }
+  }
+
+  // Nor is it unlocked, or changed to a shared lock.
+  claim never uses FileControl.flock except [Store.lock_name, Store.lock]
+
   // Rounds with other keys may want this name too, and they take turns.
   turn = store.lock_name(request.name)
 

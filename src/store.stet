@@ -28,7 +28,22 @@ pub fn Store.open(folder: Path) -> Store {
 
 pub fn Store.lock(self) -> io.File { lock_file("{@root}/lock") }
 
-pub fn Store.lock_name(self, name: Name) -> io.File { lock_file("{@root}/names/{name}") }
+pub fn Store.lock_name(self, name: Name) -> io.File {
+  claim if succeeds {
+    is_locked_alone(result) and result.name == @name_file(name).display()
+  }
+
+  lock_file(@name_file(name))
+}
+
+fn Store.name_file(self, name: Name) -> Path { "{@root}/names/{name}" }
+
+// An exclusive lock on `file` was granted.
+spec fn is_locked_alone(file: io.File) -> Bool {
+  any io.File.lock(locked, _, is_shared) returned _ {
+    locked.handle == file.handle and not is_shared
+  }
+}
 
 // The lock lasts until the file is closed.
 fn lock_file(path: Path) -> io.File {
@@ -40,7 +55,9 @@ fn lock_file(path: Path) -> io.File {
 // Waits for as long as it takes. It goes an hour at a time, because a wait with no limit tells the
 // user after 10 s to end the other run, and a build may rightly take much longer.
 pub fn wait_for_lock(file: io.File) {
-  claim if succeeds { last io.File.lock(_, _, false) returned _ }
+  claim if succeeds {
+    last io.File.lock(_, _, false) returned _ and is_locked_alone(file)
+  }
 
   loop {
     file.lock(wait: 1h) catch io.Error { reason: :busy, .. } { continue }
