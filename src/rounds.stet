@@ -10,7 +10,7 @@ import bytes { Bytes }
 import io
 import ./circles { Wait }
 import ./recipe { Key }
-import ./store { Store, wait_for_lock }
+import ./store { LockedStore, Store, wait_for_lock }
 import ./waits
 
 // `printed` is what the command wrote to its standard output and standard error.
@@ -30,13 +30,16 @@ pub fn join(store: Store, key: Key, wait: Wait? = none) -> Round {
   claim if succeeds and wait is some(asked) { waits.record(_, key, asked) returned _ }
   claim before waits.record(_, _, _) { Store.lock returned _ }
 
-  _lock = store.lock()
-  path = store.round_file(key)
+  // It all happens under one hold of the lock, so no round can end partway through.
+  claim Store.lock.calls.size <= 1
+
+  locked = store.lock()
+  path = locked.round_file(key)
 
   // If a builder was killed while ending its round, that outcome is from before this caller's time.
-  if io.exists(path) and read_outcome(io.open(path)) is not none { clear_away(store, key) }
+  if io.exists(path) and read_outcome(io.open(path)) is not none { clear_away(locked, key) }
 
-  recorded_wait = wait.map(asked => waits.record(store, key, asked))
+  recorded_wait = wait.map(asked => waits.record(locked, key, asked))
   Round { key, file: io.open_to_write(path, durable: false), recorded_wait }
 }
 
@@ -49,16 +52,16 @@ pub fn Round.wait(self) -> Outcome? {
 }
 
 pub fn Round.end(self, store: Store, outcome: Outcome) {
-  _lock = store.lock()
+  locked = store.lock()
   @file.resize(0)
   @file.write_at(0, bytes.encode(outcome))
-  clear_away(store, @key)
+  clear_away(locked, @key)
 }
 
 // The part of an outcome that a killed builder left doesn't decode, so it counts as none.
 fn read_outcome(file: io.File) -> Outcome? { bytes.try_decode<Outcome>(file.read_all()) }
 
-fn clear_away(store: Store, key: Key) {
+fn clear_away(store: LockedStore, key: Key) {
   waits.forget_round(store, key)
   io.remove(store.round_file(key), durable: false)
 }

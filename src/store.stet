@@ -26,7 +26,14 @@ pub fn Store.open(folder: Path) -> Store {
   Store { root: system.any_path(io.real_path(folder)) }
 }
 
-pub fn Store.lock(self) -> io.File { lock_file("{@root}/lock") }
+// The store while its lock is held, which is the only way to reach the rounds and the waits.
+pub type LockedStore { root: Path, lock: io.File }
+
+pub fn Store.lock(self) -> LockedStore {
+  claim if succeeds { is_locked_alone(result.lock) }
+
+  LockedStore { root: @root, lock: lock_file("{@root}/lock") }
+}
 
 pub fn Store.lock_name(self, name: Name) -> io.File {
   claim if succeeds {
@@ -65,11 +72,11 @@ pub fn wait_for_lock(file: io.File) {
   }
 }
 
-pub fn Store.round_file(self, key: Key) -> Path { "{@root}/rounds/{key}" }
+pub fn LockedStore.round_file(self, key: Key) -> Path { "{@root}/rounds/{key}" }
 
-pub fn Store.new_wait_file(self, key: Key) -> Path { "{@root}/waits/{key}.{unique_id()}" }
+pub fn LockedStore.new_wait_file(self, key: Key) -> Path { "{@root}/waits/{key}.{unique_id()}" }
 
-pub fn Store.wait_files(self, of_key: Key? = none) -> List<Path> {
+pub fn LockedStore.wait_files(self, of_key: Key? = none) -> List<Path> {
   var paths = List<Path>()
   for name in io.list_names("{@root}/waits") {
     if of_key is none or name.cut('.').0 == of_key { paths.push("{@root}/waits/{name}") }

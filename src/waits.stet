@@ -7,13 +7,13 @@ import bytes { Bytes }
 import io
 import ./circles { Wait }
 import ./recipe { Key }
-import ./store { Store }
+import ./store { LockedStore }
 
 pub data Circle { names: List<Text> }
 
 // Records a wait in the round for `key`, unless it would close a circle. It counts until the result
 // is dropped, or that round ends.
-pub fn record(store: Store, key: Key, wait: Wait) -> io.File {
+pub fn record(store: LockedStore, key: Key, wait: Wait) -> io.File {
   claim before write(_, recorded) {
     recorded == wait and last current returned others and circles.closed_by(others, wait) is none
   }
@@ -28,7 +28,7 @@ pub fn record(store: Store, key: Key, wait: Wait) -> io.File {
 }
 
 // A round's waiters may be slow to wake, but once it has an outcome they hold nobody up.
-pub fn forget_round(store: Store, key: Key) {
+pub fn forget_round(store: LockedStore, key: Key) {
   for path in store.wait_files(of_key: key) { io.remove(path, durable: false) }
 }
 
@@ -40,7 +40,7 @@ fn write(path: Path, wait: Wait) -> io.File {
 }
 
 // Returns the waits that count, and removes the others.
-fn current(store: Store) -> List<Wait> {
+fn current(store: LockedStore) -> List<Wait> {
   var found = List<Wait>()
   for path in store.wait_files() {
     file = io.open(path)

@@ -1,5 +1,6 @@
 import system { FakeDisk }
 import ./rounds
+import ./store { Store }
 
 with Fs, Disk, FileInfo, FileControl = FakeDisk.new()
 
@@ -7,7 +8,7 @@ const a_for_b = Wait { waiter: "a", wanted: "b" }
 const b_for_a = Wait { waiter: "b", wanted: "a" }
 
 test "a wait counts until its caller is gone, and a refused one never does" {
-  kept = Store.open("store")
+  kept = Store.open("store").lock()
   first = record(kept, "b1", a_for_b)
   expect record(kept, "a1", b_for_a) fails Circle { names: ["b", "a", "b"] }
   expect current(kept) == [a_for_b]
@@ -21,8 +22,8 @@ test "a wait stops counting when its own round ends, even if its caller hasn't w
   kept = Store.open("store")
   _sleeper = rounds.join(kept, "b1", a_for_b)
   rounds.join(kept, "b2").end(kept, :built)
-  expect current(kept) == [a_for_b]
+  expect current(kept.lock()) == [a_for_b]
 
   rounds.join(kept, "b1").end(kept, :built)
-  expect current(kept).is_empty()
+  expect current(kept.lock()).is_empty()
 }
