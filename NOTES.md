@@ -38,6 +38,7 @@
 - No wait has a time limit.
 - Circles go by name, so a build can't wait for its own name, even with another command.
 - A call from a build uses that build's store, whatever its BUILD_ONCE_DIR says. If its variables
-  were cleared, it still counts as part of that build, provided that it uses the same store.
+  were cleared or emptied, it still counts as part of that build, provided that it uses the same
+  store. If BUILD_ONCE_PARENT has been set to another name, that's believed, and a circle may be missed.
 - If a builder can't write its outcome, as on a full disk, a waiter takes over as if it had been killed.
 - A power cut may lose a finished output, which is then built again. It never leaves a part of one.

@@ -16,7 +16,8 @@ pub fn note_builder(store: Store, name: Name) {
 }
 
 pub fn enclosing_build(store: Store) -> Text? {
-  if Env.get("BUILD_ONCE_PARENT") is some(name) { return "{name}" }
+  // No output has an empty name, so that's a variable that has been cleared.
+  if Env.get("BUILD_ONCE_PARENT") is some(name) and not name.is_empty() { return "{name}" }
 
   var names_by_builder = Map<Text, Text>()
   for name in store.names_with_drafts() {

@@ -31,6 +31,11 @@ new_case cleared
 expect_exit 1 build-once a -- env -i "$PROGRAM" b -- timeout 60 env -i "$PROGRAM" a -- true
 expect_text err 'circular wait: b -> a -> b'
 
+# Or after they've been emptied.
+new_case emptied
+expect_exit 1 build-once a -- timeout 60 env BUILD_ONCE_PARENT= BUILD_ONCE_PARENT_DIR= build-once a -- true
+expect_text err 'circular wait: a -> a'
+
 # The build of a gives up on b, so b may then wait for a.
 new_case gave_up
 b="touch started; $gate; build-once a -- sh -c 'echo a > \$BUILD_ONCE_OUT' > \$BUILD_ONCE_OUT"
