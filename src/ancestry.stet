@@ -16,6 +16,13 @@ pub fn note_builder(store: Store, name: Name) {
 }
 
 pub fn enclosing_build(store: Store) -> Text? {
+  claim if succeeds {
+    any Env.get(variable) returned value {
+      variable == "BUILD_ONCE_PARENT"
+        and if value is some(name) and not name.is_empty() { result == "{name}" }
+    }
+  }
+
   // No output has an empty name, so that's a variable that has been cleared.
   if Env.get("BUILD_ONCE_PARENT") is some(name) and not name.is_empty() { return "{name}" }
 

@@ -53,8 +53,12 @@ fn make(store: Store, request: Request, key: Key, turn: io.File, edit printed: T
 
   claim before command.run(_, _, _, _, _) { not inputs.first_changed called }
 
-  // The command is lent the lock on the name.
-  claim before command.run(_, _, _, lent, _) { lent.handle == turn.handle }
+  // The command is lent the lock on the name, and its calls can find this build from the start.
+  claim before command.run(used, _, _, lent, _) {
+    lent.handle == turn.handle
+      and identical(used, store)
+      and ancestry.note_builder(store, request.name) returned _
+  }
 
   claim if succeeds and result is none { Store.publish(store, _, key, request.name) returned _ }
 

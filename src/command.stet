@@ -39,6 +39,12 @@ pub fn run(
       and is_set(options, "BUILD_ONCE_OUT", draft.display())
   }
 
+  // Any call that it makes is told which build it's part of, and where that build's store is.
+  claim before exec.run_streaming(_, options, _, _, _, _) {
+    is_set(options, "BUILD_ONCE_PARENT", request.name)
+      and is_set(options, "BUILD_ONCE_PARENT_DIR", store.root.display())
+  }
+
   // Its processes end with this one, and hold the lock until they have.
   claim before exec.run_streaming(_, options, _, _, _, _) {
     options.group is :tree(_)
@@ -60,7 +66,6 @@ pub fn run(
     first_extra_fd: lock_descriptor,
     env: [
       exec.Variable { name: "BUILD_ONCE_OUT", value: draft.display() },
-      // These tell any call that the command makes which build it's part of.
       exec.Variable { name: "BUILD_ONCE_PARENT", value: request.name },
       exec.Variable { name: "BUILD_ONCE_PARENT_DIR", value: store.root.display() },
     ],

@@ -15,6 +15,14 @@ claim never uses Store.publish except [build.make]
 claim never uses build.make except [sharing.lead]
 claim never uses waits.write except [waits.record]
 
+// A caller only waits for a build in two places, which the claims on `sharing.obtain` cover.
+claim never uses store.wait_for_lock except [rounds.Round.wait, Store.lock_name, Store.lock]
+claim never uses rounds.Round.wait except [sharing.obtain]
+claim never uses Store.lock_name except [sharing.lead]
+claim never uses sharing.lead except [sharing.obtain]
+claim never uses sharing.obtain except [answer]
+claim never uses io.File.unlock except [rounds.Round.wait]
+
 const usage = """
   usage: build-once NAME [INPUT...] -- COMMAND [ARGUMENT...]
 
@@ -34,7 +42,18 @@ fn report(exit: Exit, message: Str) -> u8 {
 }
 
 fn answer(wanted: Request) {
-  // A call from a build uses that build's store, since a circle through two stores would go unseen.
+  // A call from a build says which that is.
+  claim before sharing.obtain(store, _, parent) {
+    last ancestry.enclosing_build(store) returned found and found == parent
+  }
+
+  // It uses that build's store, since a circle through two stores would go unseen.
+  claim before Store.open(folder) {
+    any settings.path(variable) returned value {
+      variable == "BUILD_ONCE_PARENT_DIR" and if value is some(given) { identical(folder, given) }
+    }
+  }
+
   store = Store.open(
     settings.path("BUILD_ONCE_PARENT_DIR") else settings.path("BUILD_ONCE_DIR") else ".build-once"
   )

@@ -70,6 +70,16 @@ test "of two scripts that would wait for each other, one is refused, and both se
   })
 }
 
+test "a wait still counts while its caller is waiting for its turn at the name" {
+  // b asks for an `a` that nobody is building, and so leads that round. But another `a` has the
+  // name.
+  with_rules(["a: write:a", "b: sleep:1 need:a"], () => {
+    (other_a, b) = tasks.all(() => run_command("a -- steps sleep:2 need:b"), () => ask("b"))
+    expect other_a.stderr.starts_with("build-once: circular wait: a -> b -> a\n")
+    expect received(b) == "a"
+  })
+}
+
 test "however the callers of a circle arrive, each of them is told of it" {
   with_rules(["a: need:b", "b: need:c", "c: need:a"], () => {
     for result in ask_together(["a", "b", "c"]) {

@@ -25,6 +25,13 @@ claim every outcome: Outcome { bytes.try_decode<Outcome>(bytes.encode(outcome)) 
 // `recorded_wait` is only here to be kept open.
 pub type Round { pub readonly key: Key, file: io.File, recorded_wait: io.File? }
 
+// `wait` was recorded for this round, which has that same file, and so still holds its lock.
+pub spec fn Round.keeps_on_record(self, wait: Wait) -> Bool {
+  @recorded_wait is some(kept) and any waits.record(_, key, recorded) returned file {
+    key == @key and recorded == wait and file.handle == kept.handle
+  }
+}
+
 // A caller that's part of a build passes that build's wait, and is refused if it closes a circle.
 pub fn join(store: Store, key: Key, wait: Wait? = none) -> Round {
   claim if succeeds and wait is some(asked) { waits.record(_, key, asked) returned _ }
@@ -45,6 +52,10 @@ pub fn join(store: Store, key: Key, wait: Wait? = none) -> Round {
 
 // Returns the round's outcome, or none if this caller is now its builder.
 pub fn Round.wait(self) -> Outcome? {
+  // The record of the wait is left alone.
+  claim before io.File.unlock(file) { file.handle == @file.handle }
+  claim before io.File.lock(file, _, _) { file.handle == @file.handle }
+
   wait_for_lock(@file)
   outcome = try read_outcome(@file)
   @file.unlock()

@@ -7,11 +7,22 @@ import ./recipe { Key }
 import ./request { Name, Request }
 import ./rounds { Outcome, Round }
 import ./store { Store }
+import ./waits
 
 // This caller found the output in its place, or put it there.
 spec fn saw_published(store: Store, key: Key, name: Name) -> Bool {
   Store.has_finished(store, key, name) returned true
     or Store.publish(store, _, key, name) returned _
+}
+
+spec fn is_on_record(round: Round, request: Request, parent: Text?) -> Bool {
+  if parent is some(waiter) { round.keeps_on_record(Wait { waiter, wanted: request.name }) }
+}
+
+// This caller has done nothing that would take its wait off the record.
+spec fn is_record_intact() -> Bool {
+  not Round.end called
+    and after waits.record(_, _, _) returned _ { waits.forget_round never called }
 }
 
 // Returns the path of the finished output. `parent` names the build that this call is part of.
@@ -32,6 +43,13 @@ pub fn obtain(store: Store, request: Request, parent: Text?) -> Path {
   claim before Round.end(round, _, outcome) {
     if outcome is :built { saw_published(store, round.key, request.name) }
   }
+
+  // A call from a build has its wait on record when it starts to wait for a builder, and for its
+  // turn at the name. It still does when it ends the round, after which it waits for no build.
+  claim before Round.wait(round) { is_on_record(round, request, parent) and is_record_intact() }
+  claim before lead(_, _, _, round) { is_on_record(round, request, parent) }
+  claim before Store.lock_name(_, _) { is_record_intact() }
+  claim before Round.end(round, _, _) { is_on_record(round, request, parent) }
 
   // A caller builds at most once, and only if its round turned out to have no outcome.
   claim build.attempt.calls.size <= 1
@@ -80,6 +98,8 @@ fn lead(store: Store, request: Request, key: Key, round: Round) -> Outcome {
 
   // Nor is it unlocked, or changed to a shared lock.
   claim never uses FileControl.flock except [Store.lock_name, Store.lock]
+
+  claim if succeeds { Round.end called }
 
   // Rounds with other keys may want this name too, and they take turns.
   turn = store.lock_name(request.name)
