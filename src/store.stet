@@ -46,7 +46,7 @@ pub fn Store.lock_name(self, name: Name) -> io.File {
 fn Store.name_file(self, name: Name) -> Path { "{@root}/names/{name}" }
 
 // An exclusive lock on `file` was granted.
-spec fn is_locked_alone(file: io.File) -> Bool {
+pub spec fn is_locked_alone(file: io.File) -> Bool {
   any io.File.lock(locked, _, is_shared) returned _ {
     locked.handle == file.handle and not is_shared
   }

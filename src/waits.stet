@@ -7,7 +7,7 @@ import bytes { Bytes }
 import io
 import ./circles { Wait }
 import ./recipe { Key }
-import ./store { LockedStore }
+import ./store { LockedStore, is_locked_alone }
 
 pub data Circle { names: List<Text> }
 
@@ -18,7 +18,10 @@ pub fn record(store: LockedStore, key: Key, wait: Wait) -> io.File {
     recorded == wait and last current returned others and circles.closed_by(others, wait) is none
   }
 
-  claim if succeeds { write returned _ }
+  claim if succeeds {
+    any write(_, _) returned file { file.handle == result.handle }
+  }
+
   claim if fails Circle(circle) {
     last current returned others and circles.closed_by(others, wait) == circle.names
   }
@@ -33,16 +36,51 @@ pub fn forget_round(store: LockedStore, key: Key) {
 }
 
 fn write(path: Path, wait: Wait) -> io.File {
+  claim if succeeds {
+    (any io.File.add(file, written) returned _ {
+      file.handle == result.handle and bytes.try_decode<Wait>(written) == wait
+    }) and is_locked_alone(result)
+  }
+
   file = io.create_new(path, replacing: none)
   file.add(bytes.encode(wait))
   file.lock(wait: 0s)
   file
 }
 
+spec fn is_accounted_for(path: Path, found: [Wait]) -> Bool {
+  (any is_locked(file) returned false { file.name == path.display() })
+    or any io.File.read_all(file, _) returned contents {
+      file.name == path.display()
+        and bytes.try_decode<Wait>(contents) is some(wait)
+        and found.has(wait)
+    }
+}
+
 // Returns the waits that count, and removes the others.
 fn current(store: LockedStore) -> List<Wait> {
+  // The wait in each file is returned, unless that file was found unlocked.
+  claim if succeeds {
+    any LockedStore.wait_files(_, of_key) returned paths {
+      of_key is none and every path in paths { is_accounted_for(path, result) }
+    }
+  }
+
+  // A killed caller's wait isn't read.
+  claim before io.File.read_all(file, _) {
+    any is_locked(tested) returned true { tested.handle == file.handle }
+  }
+
+  // No live caller's wait is removed.
+  claim before io.remove(path, _) {
+    any is_locked(file) returned false { file.name == path.display() }
+  }
+
   var found = List<Wait>()
-  for path in store.wait_files() {
+  paths = store.wait_files()
+  for at, path in paths {
+    invariant every earlier in paths[..at] { is_accounted_for(earlier, found) }
+
     file = io.open(path)
     if is_locked(file) {
       found.push(bytes.try_decode<Wait>(file.read_all()) else fail file.error(:invalid))
@@ -55,6 +93,8 @@ fn current(store: LockedStore) -> List<Wait> {
 }
 
 fn is_locked(file: io.File) -> Bool {
+  claim if succeeds { result == (io.File.lock failed _) }
+
   file.lock(wait: 0s, shared: true) catch io.Error { reason: :busy, .. } { return true }
   false
 }
