@@ -15,6 +15,10 @@ claim never uses Store.publish except [build.make]
 claim never uses build.make except [sharing.lead]
 claim never uses waits.write except [waits.record]
 
+// Only the end of a round takes live waits off the record.
+claim never uses waits.forget_round except [rounds.clear_away]
+claim never uses rounds.clear_away except [rounds.join, rounds.Round.end]
+
 // A caller only waits for a build in two places, which the claims on `sharing.obtain` cover.
 claim never uses store.wait_for_lock except [rounds.Round.wait, Store.lock_name, Store.lock]
 claim never uses rounds.Round.wait except [sharing.obtain]

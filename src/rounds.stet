@@ -10,7 +10,7 @@ import bytes { Bytes }
 import io
 import ./circles { Wait }
 import ./recipe { Key }
-import ./store { LockedStore, Store, wait_for_lock }
+import ./store { LockedStore, Store, is_locked_alone, wait_for_lock }
 import ./waits
 
 // `printed` is what the command wrote to its standard output and standard error.
@@ -37,6 +37,16 @@ pub fn join(store: Store, key: Key, wait: Wait? = none) -> Round {
   claim if succeeds and wait is some(asked) { waits.record(_, key, asked) returned _ }
   claim before waits.record(_, _, _) { Store.lock returned _ }
 
+  claim if succeeds {
+    result.key == key
+      and any LockedStore.round_file(_, named) returned path {
+        named == key and result.file.name == path.display()
+      }
+  }
+
+  // A round that's still going on is never cleared away.
+  claim before clear_away(_, cleared) { cleared == key and last read_outcome returned some(_) }
+
   // It all happens under one hold of the lock, so no round can end partway through.
   claim Store.lock.calls.size <= 1
 
@@ -52,6 +62,16 @@ pub fn join(store: Store, key: Key, wait: Wait? = none) -> Round {
 
 // Returns the round's outcome, or none if this caller is now its builder.
 pub fn Round.wait(self) -> Outcome? {
+  // The outcome is read under the round's lock, which a builder then keeps.
+  claim before io.File.read_all(_, _) { is_locked_alone(@file) and io.File.unlock never called }
+  claim if succeeds {
+    any io.File.read_all(file, _) returned contents {
+      file.handle == @file.handle and result == bytes.try_decode<Outcome>(contents)
+    }
+  }
+
+  claim if succeeds and result is none { io.File.unlock never called }
+
   // The record of the wait is left alone.
   claim before io.File.unlock(file) { file.handle == @file.handle }
   claim before io.File.lock(file, _, _) { file.handle == @file.handle }
@@ -63,6 +83,15 @@ pub fn Round.wait(self) -> Outcome? {
 }
 
 pub fn Round.end(self, store: Store, outcome: Outcome) {
+  // Its waiters stay on record until the outcome is there for them to read.
+  claim before clear_away(_, cleared) {
+    cleared == @key and any io.File.write_at(file, at, written) returned _ {
+      file.handle == @file.handle and at == 0 and bytes.try_decode<Outcome>(written) == outcome
+    }
+  }
+
+  claim if succeeds { clear_away returned _ }
+
   locked = store.lock()
   @file.resize(0)
   @file.write_at(0, bytes.encode(outcome))

@@ -64,6 +64,11 @@ pub fn obtain(store: Store, request: Request, parent: Text?) -> Path {
     every Round.wait(_) returned told { told is none | some(:built) }
   }
 
+  // A waiter fails with the very error that it was told.
+  claim every Round.wait(_) returned told {
+    if told is some(:failed(failure)) { fails rounds.Failure(own) and own == failure }
+  }
+
   key = recipe.key(request, inputs.survey(request.inputs))
   if not store.has_finished(key, request.name) {
     round = rounds.join(store, key, parent.map(waiter => Wait { waiter, wanted: request.name }))
@@ -99,7 +104,8 @@ fn lead(store: Store, request: Request, key: Key, round: Round) -> Outcome {
   // Nor is it unlocked, or changed to a shared lock.
   claim never uses FileControl.flock except [Store.lock_name, Store.lock]
 
-  claim if succeeds { Round.end called }
+  // The waiters are given the outcome that this caller gets, unless that can't be written.
+  claim if succeeds { Round.end(_, store, result) called }
 
   // Rounds with other keys may want this name too, and they take turns.
   turn = store.lock_name(request.name)
