@@ -42,6 +42,7 @@ fn run_steps() -> u8 {
       "mark" => append("marks", value)
       "say" => Console.print(value)
       "sleep" => _ = tasks.sleep(1s * number(value))
+      "nap" => _ = tasks.sleep(1ms * number(value))
       "exit" => return u8(number(value))
       "exit-if-marked" => if io.read_text("marks") == value { return 9 }
       "need" => append(out, io.read_text(need(value) else return 1))

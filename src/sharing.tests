@@ -134,16 +134,17 @@ port Commands {
   add(command: Int, builder: Int)
 }
 
-shared type CommandList { pids: List<(Int, Int)> = [] }
+// The test reads the list of calls, which has even one that was cut short by a kill.
+shared type NoList {}
 
-CommandList is Commands {
-  fn add(edit self, command: Int, builder: Int) { @pids.push((command, builder)) }
+NoList is Commands {
+  fn add(self, _command: Int, _builder: Int) {}
 }
 
 fn was_killed(pid: Int) -> Bool { process_with_pid(pid).exit_code() == 137 }
 
 test "whichever process is killed, and whenever, the callers that are left get an answer"
-    with Commands = CommandList {} {
+    with Commands = NoList {} {
   scenarios.run(
     main.main,
     autostart: false,
@@ -152,20 +153,27 @@ test "whichever process is killed, and whenever, the callers that are left get a
       scene.run_program(name)
     },
     () => {
-      call = "a -- steps write:first sleep:1 write:second"
+      call = "a -- steps mark:x write:first nap:20 write:second"
       results = simulate(only: [:process_crash], () => tasks.map_index(3, _ => run_command(call)))
 
-      // `current_failure` names only the first of two victims.
+      // `current_failure` names only the first victim. If there are three, which takes `--for`, a
+      // builder may be the last, after it has reported its command's death.
       command_was_killed = (current_failure() is some(:process_crash(process))
           and not process.words().has("--"))
-        or Commands.pids.any(
-          ((command, builder)) => was_killed(command) and not was_killed(builder)
+        or Commands.add.calls.any(
+          added => was_killed(added.args.command)
+            and (not was_killed(added.args.builder) or Sim.fault_count() >= 3)
         )
       for result in results {
         expect received(result) == "firstsecond"
           or result.exit_code == 137
           or (command_was_killed
             and result.stderr == "build-once: a failed: the command was killed by signal 9\n")
+      }
+
+      // The command only runs again in place of a build that was killed.
+      if not command_was_killed {
+        expect marks().size <= 1 + results.count(result => result.exit_code == 137)
       }
     },
   )
