@@ -12,6 +12,9 @@ with scenarios
 
 // Makes the calls at the same time, in many orders. A caller is never held up for as long as a
 // step of `sleep:3` takes.
+//
+// Waiters poll all through such a step, and so long a run only gets about ten orders. A test that
+// takes a seed gets about 200.
 fn together(calls: [Str]) -> List<CommandResult> {
   sim.set_max_delay(100ms)
   simulate(only: [], () => tasks.map_index(calls.size, i => run_command(calls[i])))
@@ -26,7 +29,7 @@ test "callers that come together share one build" {
   })
 }
 
-test "a failed build is reported to all its waiters" {
+test "a failed build is reported to all its waiters" (_seed: sim.Seed) {
   with_tool(() => {
     call = "a -- steps mark:x say:oops sleep:3 exit:7"
     for result in together([call, call, call]) {
@@ -49,7 +52,7 @@ test "a waiter waits quietly for as long as the build takes" {
   })
 }
 
-test "callers with different commands take turns, and each gets its own outcome" {
+test "callers with different commands take turns, and each gets its own outcome" (_seed: sim.Seed) {
   with_tool(() => {
     (good, bad) =
       ("a -- steps mark:[ write:good sleep:3 mark:]", "a -- steps mark:[ sleep:3 mark:] exit:7")
@@ -111,7 +114,7 @@ fn survivors_of_a_kill(call: Str) -> List<CommandResult> {
   results
 }
 
-test "exactly one waiter replaces a killed builder, and starts from nothing" {
+test "exactly one waiter replaces a killed builder, and starts from nothing" (_seed: sim.Seed) {
   with_tool(() => {
     results = survivors_of_a_kill("a -- steps mark:[ write:first sleep:3 write:second mark:]")
     expect results.all(result => received(result) == "firstsecond")
@@ -119,7 +122,9 @@ test "exactly one waiter replaces a killed builder, and starts from nothing" {
   })
 }
 
-test "a replacement that fails before the other waiters wake isn't replaced in turn" {
+test "a replacement that fails before the other waiters wake isn't replaced in turn" (
+  _seed: sim.Seed,
+) {
   with_tool(() => {
     results = survivors_of_a_kill("a -- steps mark:x exit-if-marked:xx sleep:3")
     expect results.all(
