@@ -1,7 +1,7 @@
 // Builds that ask for other outputs.
 import sim
 import tasks
-import server/scenarios { CommandResult, read_file, run_command, write_file }
+import server/scenarios { CommandResult, current_failure, read_file, run_command, write_file }
 import ./scene { marks, received, with_tool }
 
 with scenarios
@@ -85,5 +85,37 @@ test "however the callers of a circle arrive, each of them is told of it" {
     for result in ask_together(["a", "b", "c"]) {
       expect result.exit_code == 1 and result.stderr.starts_with("build-once: circular wait: ")
     }
+  })
+}
+
+// Kills each process in turn at each of its steps. A run fails if any other then waits forever.
+fn ask_during_kills(names: [Str]) -> List<CommandResult> {
+  simulate(only: [:process_crash], () => tasks.map_index(names.size, i => ask(names[i])))
+}
+
+test "whichever process of a circle is killed, the others don't wait forever" {
+  with_rules(["a: nap:20 need:b", "b: nap:20 need:a"], () => {
+    for result in ask_during_kills(["a", "b", "b"]) {
+      expect result.exit_code is 1 | 137 and result.stdout == ""
+    }
+
+    // No wait is left on record, so they can be built in either direction.
+    (outer, inner) = each(("a", "b"), ("b", "a"))
+    write_file("{inner}.steps", "write:x")
+    expect received(ask(outer)) == "x"
+  })
+}
+
+test "whichever process of a nested build is killed, nobody is refused or gets a part" {
+  with_rules(["a: write:a need:b", "b: write:b nap:20 write:c"], () => {
+    expected = ["abc", "abc", "bc"]
+    for i, result in ask_during_kills(["a", "a", "b"]) {
+      expect not result.stderr.contains("circular")
+      expect received(result) == expected[i]
+        or result.exit_code == 137
+        or (current_failure() is not none and result.exit_code == 1 and result.stdout == "")
+    }
+
+    expect received(ask("a")) == "abc"
   })
 }
