@@ -134,6 +134,17 @@ test "a replacement that fails before the other waiters wake isn't replaced in t
   })
 }
 
+test "whichever operation fails, nobody waits forever or gets a part of the output" {
+  with_tool(() => {
+    call = "a in -- steps copy:in nap:20 write:er"
+    results = simulate(only: [:error], () => tasks.map_index(2, _ => run_command(call)))
+    for result in results {
+      expect received(result) == "older"
+        or (Sim.has_faults() and result.exit_code is 1 | 2 and result.stdout == "")
+    }
+  })
+}
+
 // The process of each command that has started, and of its builder.
 port Commands {
   add(command: Int, builder: Int)
