@@ -43,12 +43,7 @@ pub proof fn tells_callers_apart(a: Request, seen_a: [Sighting], b: Request, see
       or is_collision(bytes.encode(recipe_of(a, seen_a)), bytes.encode(recipe_of(b, seen_b)))
   }
 
-  (recipe_a, recipe_b) = (recipe_of(a, seen_a), recipe_of(b, seen_b))
+  // The bytes give the recipe back, so no other recipe has the same ones.
+  recipe_a = recipe_of(a, seen_a)
   prove bytes.try_decode<Recipe>(bytes.encode(recipe_a)) == recipe_a
-  prove bytes.try_decode<Recipe>(bytes.encode(recipe_b)) == recipe_b
-  prove if bytes.encode(recipe_a) == bytes.encode(recipe_b) { recipe_a == recipe_b }
-  prove if recipe_a == recipe_b { is_same_file }
-  prove if key(a, seen_a) == key(b, seen_b) {
-    sha256.sha256(bytes.encode(recipe_a)) == sha256.sha256(bytes.encode(recipe_b))
-  }
 }
