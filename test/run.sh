@@ -29,6 +29,15 @@ expect_text err 'killed by signal 11'
 expect_exit 1 build-once a -- sh -c 'ln -s "$PWD/runs" "$BUILD_ONCE_OUT"'
 expect_text err 'regular file'
 
+# An output that was made as a hard link keeps its contents and mode when the next build reuses the
+# other name.
+linked='cat source > scratch; chmod 750 scratch; ln scratch "$BUILD_ONCE_OUT"'
+echo first > source
+path=$(build-once linked source -- sh -c "$linked")
+echo second > source
+expect_exit 0 build-once linked source -- sh -c "$linked"
+expect_same "$(cat "$path") $(stat -c %a "$path") $(cat "$(cat out)" err)" 'first 750 second'
+
 # A process that's still writing when the command exits gets a moment to finish, and no more.
 late='exec > "$BUILD_ONCE_OUT" 2>&1; echo first; (sleep $0; echo second) &'
 expect_same "$(cat "$(build-once a -- sh -c "$late" 0.1)" | tr -d "\n")" firstsecond
