@@ -1,4 +1,5 @@
 // One build: the command, the checks on what it made, and its publication.
+import file_details
 import io
 import ./ancestry
 import ./command
@@ -38,11 +39,12 @@ fn make(store: Store, request: Request, key: Key, turn: io.File, edit printed: T
       or after inputs.survey(_) returned _ { inputs.wait_for_tick returned _ }
   }
 
-  // only if that command succeeded and wrote a regular file,
+  // only if that command succeeded and wrote a regular file, which no other name can change,
   claim before Store.publish(_, draft, _, _) {
     last command.run(_, request, draft, _, _) returned none
-      and last io.stat_no_follow(draft) returned some(found)
+      and last file_details.metadata(draft, false) returned some(found)
       and found.kind is :file
+      and found.links <= 1
   }
 
   // and only if those inputs were found unchanged after it.
@@ -73,7 +75,7 @@ fn make(store: Store, request: Request, key: Key, turn: io.File, edit printed: T
     return "the input {input} changed during the build"
   }
 
-  if io.stat_no_follow(draft)?.kind != :file {
+  if file_details.metadata(draft, follow: false)?.kind != :file {
     return "the command didn't write a regular file at $BUILD_ONCE_OUT"
   }
 
