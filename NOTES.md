@@ -30,7 +30,7 @@
   and so does an edit that's undone, or replacing any symbolic link on the way to it. A real folder
   above it that's swapped and swapped back isn't noticed.
 - On a disk whose times are coarser than 20 ms, an edit that's undone within one tick may be missed.
-- An output that the command made as a hard link still changes if its other name is written to.
+- An output that has another name (a hard link) is copied, with its mode and times, before it's given out.
 - A caller whose input gets new contents while it waits to become the builder fails without building.
 - A command has no input and no terminal, and all that it prints goes to the builder's standard error.
   If it fails, its waiters are shown the last 1 MiB of that.

@@ -13,6 +13,8 @@ import ./tail { Tail }
 // A command may print without end, and this much is plenty to show why it failed.
 const max_shared_bytes = 1 << 20
 
+const no_output = "the command didn't write a regular file at $BUILD_ONCE_OUT"
+
 // `turn` is the lock on the output's name.
 pub fn attempt(store: Store, request: Request, key: Key, turn: io.File) -> Outcome {
   claim if result is :built { Store.publish(store, _, key, request.name) returned _ }
@@ -75,9 +77,10 @@ fn make(store: Store, request: Request, key: Key, turn: io.File, edit printed: T
     return "the input {input} changed during the build"
   }
 
-  if file_details.metadata(draft, follow: false)?.kind != :file {
-    return "the command didn't write a regular file at $BUILD_ONCE_OUT"
-  }
+  store.detach(draft, request.name)
+  made = file_details.metadata(draft, follow: false) else return no_output
+  if made.kind is not :file { return no_output }
+  if made.links > 1 { return "another process made a link to the output" }
 
   store.publish(draft, key, request.name)
   none

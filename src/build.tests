@@ -52,7 +52,7 @@ test "a command that writes nothing has failed" {
 
 test "whatever fails, no caller gets a part of the output" {
   with_tool(() => {
-    call = "a -- steps write:first write:second"
+    call = "a -- steps write:first write:second" + each("", " link:other")
     first = simulate(() => run_command(call))
     if first.exit_code == 0 { expect received(first) == "firstsecond" }
 

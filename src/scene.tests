@@ -39,6 +39,10 @@ fn run_steps() -> u8 {
     match verb {
       "write" => append(out, value)
       "copy" => append(out, io.read_text("./{value}"))
+      "link" => {
+        io.remove("./{value}")
+        file_details.make_hard_link(out, "./{value}")
+      }
       "mark" => append("marks", value)
       "say" => Console.print(value)
       "sleep" => _ = tasks.sleep(1s * number(value))

@@ -10,6 +10,7 @@
 //
 // Locks are taken in that order: a round's, a name's, and then the store's.
 import codec
+import file_details
 import io
 import system
 import ./recipe { Key }
@@ -103,6 +104,17 @@ pub fn Store.new_draft(self, name: Name) -> Path {
   folder: Path = "{@root}/work/{name}/{unique_id()}"
   io.make_folders(folder, durable: false)
   "{folder}/{name}"
+}
+
+// Replaces a draft that has hard links with a copy, which a write to another name can't change.
+pub fn Store.detach(self, draft: Path, name: Name) {
+  found = file_details.metadata(draft, follow: false) else return
+  if found.kind is not :file or found.links <= 1 { return }
+
+  spare = @new_draft(name)
+  file_details.copy_with_times(draft, spare, durable: false)
+  file_details.chmod(spare, found.mode)
+  io.rename(spare, draft, durable: false)
 }
 
 pub fn Store.builder_note(self, name: Str) -> Path { "{@root}/work/{name}/builder" }
