@@ -36,6 +36,25 @@ new_case emptied
 expect_exit 1 build-once a -- timeout 60 env BUILD_ONCE_PARENT= BUILD_ONCE_PARENT_DIR= build-once a -- true
 expect_text err 'circular wait: a -> a'
 
+# Or after they've been put back as they were in an outer build.
+new_case restored
+expect_exit 1 build-once a -- build-once b -- timeout 10 env BUILD_ONCE_PARENT=a build-once b -- true
+expect_text err 'circular wait: b -> b'
+
+# Variables that were saved from a build that's over don't make a circle.
+new_case saved
+settings=$(build-once settings -- sh -c 'export -p > "$BUILD_ONCE_OUT"')
+(. "$settings"; expect_exit 0 build-once settings -- sh -c 'echo new > "$BUILD_ONCE_OUT"')
+
+# A process that outlives its build's tracker still has the name locked, so it can't wait for it.
+new_case orphan
+orphan='until [ -e go ]; do sleep 0.05; done; timeout 10 env -i "$PROGRAM" b -- true; touch ended'
+inner='timeout 60 sh -c "$0" > /dev/null 2> orphan.err & kill -KILL $PPID'
+expect_exit 1 build-once b -- sh -c "$inner" "$orphan"
+touch go
+wait_for test -e ended
+expect_text orphan.err 'circular wait: b -> b'
+
 # The build of a gives up on b, so b may then wait for a.
 new_case gave_up
 b="touch started; $gate; build-once a -- sh -c 'echo a > \$BUILD_ONCE_OUT' > \$BUILD_ONCE_OUT"
