@@ -41,6 +41,25 @@ new_case restored
 expect_exit 1 build-once a -- build-once b -- timeout 10 env BUILD_ONCE_PARENT=a build-once b -- true
 expect_text err 'circular wait: b -> b'
 
+# Whatever a call inherits, it's part of the build that started it. Here that's b, inside a, and
+# `other` is a build that has nothing to do with them.
+new_case inherited
+start other other -- sh -c "touch started; $gate"
+wait_for test -e started
+for variables in '' -i BUILD_ONCE_PARENT= BUILD_ONCE_PARENT=a BUILD_ONCE_PARENT=other \
+  BUILD_ONCE_PARENT=unknown BUILD_ONCE_PARENT=../lock; do
+  for descriptor in '' '100>&-'; do
+    for circle in b 'a -> b'; do
+      expect_exit 1 build-once a -- build-once b -- bash -c "exec \"\$@\" $descriptor" - \
+        timeout 10 env $variables "$PROGRAM" "${circle%% *}" -- true
+      expect_same "$variables $descriptor $(head -n 1 err)" \
+        "$variables $descriptor build-once: circular wait: b -> $circle"
+    done
+  done
+done
+touch go
+wait
+
 # Variables that were saved from a build that's over don't make a circle.
 new_case saved
 settings=$(build-once settings -- sh -c 'export -p > "$BUILD_ONCE_OUT"')
