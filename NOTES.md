@@ -39,8 +39,8 @@
 - A command inherits the lock on its output's name as descriptor 100.
 - No wait has a time limit.
 - Circles go by name, so a build can't wait for its own name, even with another command.
-- A call from a build uses that build's store, whatever its BUILD_ONCE_DIR says. If its variables
-  were cleared or emptied, it still counts as part of that build, provided that it uses the same
-  store. If BUILD_ONCE_PARENT has been set to another name, that's believed, and a circle may be missed.
+- A call from a build uses that build's store, whatever its BUILD_ONCE_DIR says.
+- A call is part of the build that started it, whatever its variables say, provided that it uses the
+  same store. Any other call is part of the build that BUILD_ONCE_PARENT names, if that's going on.
 - If a builder can't write its outcome, as on a full disk, a waiter takes over as if it had been killed.
 - A power cut may lose a finished output, which is then built again. It never leaves a part of one.

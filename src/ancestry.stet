@@ -1,9 +1,12 @@
 // Works out which build this call is part of, if any.
 //
-// A command's variables say so, but something like `env -i` may clear them. So a builder also notes
-// which process it is, since it's an ancestor of all that its command starts.
+// A command's variables say so, but a script may clear them, or restore those of another build. So
+// they only count when the system can't tell. A command inherits the lock on its output's name, and
+// since that may be closed, its builder also notes which process it is.
 import io
+import system
 import unix
+import ./command
 import ./request { Name }
 import ./store { Store }
 
@@ -16,16 +19,58 @@ pub fn note_builder(store: Store, name: Name) {
 }
 
 pub fn enclosing_build(store: Store) -> Text? {
+  // A call is only taken to be outside every build if nothing says otherwise.
+  claim if succeeds and result is none {
+    inherited_lock(store) returned none
+      and nearest_builder(store) returned none
+      and named_by_variable(store) returned none
+  }
+
+  claim if succeeds and result is some(name) {
+    inherited_lock(store) returned some(name)
+      or nearest_builder(store) returned some(name)
+      or named_by_variable(store) returned some(name)
+  }
+
+  // The variable never overrules the system.
+  claim before named_by_variable(_) {
+    inherited_lock(store) returned none and nearest_builder(store) returned none
+  }
+
+  inherited_lock(store) else nearest_builder(store) else named_by_variable(store)
+}
+
+// This works even for a process that has outlived its builder.
+fn inherited_lock(store: Store) -> Text? {
+  // The descriptor may be closed, or be anything at all that a script has opened.
+  target = io.real_path(system.any_path("/proc/self/fd/{command.lock_descriptor}")) catch _ {
+    return none
+  }
+
+  store.name_locked_by(target)
+}
+
+// For a call that a server makes for a build, or one that can't see /proc.
+fn named_by_variable(store: Store) -> Text? {
+  // It's believed just if that name is being built, since it may be left over from an old build.
   claim if succeeds {
     any Env.get(variable) returned value {
       variable == "BUILD_ONCE_PARENT"
-        and if value is some(name) and not name.is_empty() { result == "{name}" }
+        and if value is some(given) and Name.of("{given}") is some(name) {
+          any Store.is_name_locked(_, asked) returned is_live {
+            asked == name and result == if is_live { name } else { none }
+          }
+        } else {
+          result is none
+        }
     }
   }
 
-  // No output has an empty name, so that's a variable that has been cleared.
-  if Env.get("BUILD_ONCE_PARENT") is some(name) and not name.is_empty() { return "{name}" }
+  name = try Name.of("{try Env.get("BUILD_ONCE_PARENT")}")
+  if store.is_name_locked(name) { name } else { none }
+}
 
+fn nearest_builder(store: Store) -> Text? {
   var names_by_builder = Map<Text, Text>()
   for name in store.names_with_drafts() {
     identity = io.read_text(store.builder_note(name)) catch io.Error { reason: :missing, .. } {

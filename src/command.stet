@@ -11,7 +11,7 @@ import ./tail { Tail }
 const straggler_time = 2s
 
 // Well clear of the descriptors that scripts pick for themselves.
-const lock_descriptor = 100
+pub const lock_descriptor = 100
 
 spec fn is_set(options: exec.Start, name: Str, value: Str) -> Bool {
   options.env.filter(variable => variable.name == name).map(variable => variable.value) == [value]

@@ -44,7 +44,17 @@ pub fn Store.lock_name(self, name: Name) -> io.File {
   lock_file(@name_file(name))
 }
 
+pub fn Store.is_name_locked(self, name: Name) -> Bool {
+  file = io.open(@name_file(name)) catch io.Error { reason: :missing, .. } { return false }
+  is_locked(file)
+}
+
 fn Store.name_file(self, name: Name) -> Path { "{@root}/names/{name}" }
+
+// Returns the name whose lock is the file at `real_path`, if it's one of this store's.
+pub fn Store.name_locked_by(self, real_path: Str) -> Text? {
+  real_path.strip_prefix("{@root.display()}/names/")
+}
 
 // An exclusive lock on `file` was granted.
 pub spec fn is_locked_alone(file: io.File) -> Bool {
@@ -71,6 +81,13 @@ pub fn wait_for_lock(file: io.File) {
     file.lock(wait: 1h) catch io.Error { reason: :busy, .. } { continue }
     return
   }
+}
+
+pub fn is_locked(file: io.File) -> Bool {
+  claim if succeeds { result == (io.File.lock failed _) }
+
+  file.lock(wait: 0s, shared: true) catch io.Error { reason: :busy, .. } { return true }
+  false
 }
 
 pub fn LockedStore.round_file(self, key: Key) -> Path { "{@root}/rounds/{key}" }

@@ -7,7 +7,7 @@ import bytes { Bytes }
 import io
 import ./circles { Wait }
 import ./recipe { Key }
-import ./store { LockedStore, is_locked_alone }
+import ./store { LockedStore, is_locked, is_locked_alone }
 
 pub data Circle { names: List<Text> }
 
@@ -90,11 +90,4 @@ fn current(store: LockedStore) -> List<Wait> {
   }
 
   found
-}
-
-fn is_locked(file: io.File) -> Bool {
-  claim if succeeds { result == (io.File.lock failed _) }
-
-  file.lock(wait: 0s, shared: true) catch io.Error { reason: :busy, .. } { return true }
-  false
 }

@@ -36,11 +36,6 @@ new_case emptied
 expect_exit 1 build-once a -- timeout 60 env BUILD_ONCE_PARENT= BUILD_ONCE_PARENT_DIR= build-once a -- true
 expect_text err 'circular wait: a -> a'
 
-# Or after they've been put back as they were in an outer build.
-new_case restored
-expect_exit 1 build-once a -- build-once b -- timeout 10 env BUILD_ONCE_PARENT=a build-once b -- true
-expect_text err 'circular wait: b -> b'
-
 # Whatever a call inherits, it's part of the build that started it. Here that's b, inside a, and
 # `other` is a build that has nothing to do with them.
 new_case inherited
@@ -64,6 +59,14 @@ wait
 new_case saved
 settings=$(build-once settings -- sh -c 'export -p > "$BUILD_ONCE_OUT"')
 (. "$settings"; expect_exit 0 build-once settings -- sh -c 'echo new > "$BUILD_ONCE_OUT"')
+
+# They do count while it's going on, as for a call that a server makes on its behalf.
+new_case relayed
+start a a -- sh -c "touch started; $gate"
+wait_for test -e started
+expect_exit 3 timeout 10 env BUILD_ONCE_PARENT=a build-once a -- true
+touch go
+wait
 
 # A process that outlives its build's tracker still has the name locked, so it can't wait for it.
 new_case orphan
