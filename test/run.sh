@@ -91,6 +91,9 @@ expect_exit 0 build-once d /dev/stdin /proc/self/cwd/far -- sh -c "$hello" < in
 ln -s loop loop
 expect_exit 2 build-once d loop -- true
 
+# The command can't read its caller's standard input, so it mustn't seem to have.
+expect_exit 2 build-once e /dev/stdin -- sh -c 'cat /dev/stdin > "$BUILD_ONCE_OUT"' < in
+
 # A pipe is refused, and not waited for.
 mkfifo pipe
 expect_exit 2 build-once b pipe -- true
