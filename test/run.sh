@@ -91,8 +91,18 @@ expect_exit 0 build-once d /dev/stdin /proc/self/cwd/far -- sh -c "$hello" < in
 ln -s loop loop
 expect_exit 2 build-once d loop -- true
 
-# The command can't read its caller's standard input, so it mustn't seem to have.
-expect_exit 2 build-once e /dev/stdin -- sh -c 'cat /dev/stdin > "$BUILD_ONCE_OUT"' < in
+# However an input is spelled, the command reads the file that the caller meant, or the call is
+# refused. It doesn't get the caller's descriptors.
+ln -s /dev/stdin piped
+exec 3< in 4< .
+for input in in ./in v1/../in "$PWD/in" /proc/self/cwd/in "/proc/self/root$PWD/in" /proc/$$/fd/3; do
+  expect_same "$(cat "$(build-once e "$input" -- sh -c 'cat "$0" > "$BUILD_ONCE_OUT"' "$input")")" old
+done
+for input in /dev/stdin piped /dev/fd/0 /dev/fd/3 /dev/fd/4/in /proc/self/fd/3 /proc/thread-self/fd/3; do
+  expect_exit 2 build-once e $input -- sh -c 'cat "$0" > "$BUILD_ONCE_OUT"' $input < in
+  expect_text err "the input $input is one of this call's descriptors"
+done
+exec 3<&- 4<&-
 
 # A pipe is refused, and not waited for.
 mkfifo pipe
