@@ -22,7 +22,8 @@
 
 ## Other rules
 - A name is one file name, which can't start with a dash. Inputs and outputs are regular files, and
-  an input may be a link to one.
+  an input may be a link to one. An input such as /dev/stdin or /dev/fd/3 is refused, since the
+  command doesn't get the caller's descriptors.
 - Two calls want the same file if their names, their commands' words and their inputs' real paths and
   contents match, in order. The working folder and the environment don't count.
 - A failure isn't remembered: a caller that comes after it builds again.

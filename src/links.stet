@@ -7,6 +7,15 @@ import unix
 // Linux follows no more than this on the way to one file.
 const max_links = 40
 
+// An input such as /dev/stdin, which would be another file or none when the command opened it.
+pub data OwnDescriptor { input: Text }
+
+pub OwnDescriptor is Shown {
+  fn text(self) -> Text {
+    "the input {@input} is one of this call's descriptors, which the command doesn't get"
+  }
+}
+
 // Returns each link that's followed on the way to `given`, whether it stands for a folder, for the
 // file or for another link.
 pub fn on_the_way_to(given: Str, real_path: Str) -> List<unix.Metadata> {
@@ -21,6 +30,10 @@ pub fn on_the_way_to(given: Str, real_path: Str) -> List<unix.Metadata> {
     path = system.any_path("{reached}/{name}")
     found = file_details.metadata(path, follow: false) else fail io.error(path, :missing)
     if found.kind is not :link or is_made_up(found) {
+      if found.kind is :link and holds_own_descriptors(reached) {
+        fail OwnDescriptor { input: given }
+      }
+
       reached.add("/{name}")
       continue
     }
@@ -39,7 +52,13 @@ fn names_last_first(path: Str) -> List<Text> {
   path.split('/').filter(name => name is not "" | ".").map(name => "{name}").reversed()
 }
 
-// The links in /proc, where /dev/stdin leads, have no lasting times, and may not hold a path.
+// The links in /proc have no lasting times, and may not hold a path.
 fn is_made_up(link: unix.Metadata) -> Bool {
   file_details.metadata("/proc/self", follow: false)?.device == link.device
+}
+
+fn holds_own_descriptors(folder: Str) -> Bool {
+  real_path = io.real_path(system.any_path(folder))
+  real_path.starts_with("{io.real_path(system.any_path("/proc/self"))}/")
+    and real_path.ends_with("/fd")
 }

@@ -4,6 +4,7 @@ import settings
 import system
 import ./ancestry
 import ./build
+import ./links
 import ./request { Request }
 import ./rounds
 import ./sharing
@@ -102,6 +103,7 @@ fn main() -> u8 {
     return match e {
       rounds.Failure(failure) => report(:build_failed, "{wanted.name} failed: {failure.reason}")
       waits.Circle(circle) => report(:circle, "circular wait: {circle.names.join(" -> ")}")
+      links.OwnDescriptor(error) => report(:trouble, "{error}")
       io.Error(error) => report(:trouble, "{error}")
       settings.Invalid(error) => report(:trouble, "{error}")
     }

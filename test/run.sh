@@ -87,7 +87,7 @@ copy='touch v1/new v2/new; ln -s v2 unrelated; cp far "$BUILD_ONCE_OUT"'
 expect_same "$(cat "$(build-once c far current/../in -- sh -c "$copy")")" 1
 
 # The system's own links work too, and a loop of links is refused.
-expect_exit 0 build-once d /dev/stdin /proc/self/cwd/far -- sh -c "$hello" < in
+expect_exit 0 build-once d /proc/self/cwd/far -- sh -c "$hello"
 ln -s loop loop
 expect_exit 2 build-once d loop -- true
 
