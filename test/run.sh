@@ -82,6 +82,11 @@ for swap in 'current v2 v1' 'v2/near f ../current/f'; do
   expect_text err 'the input far changed during the build'
 done
 
+# So is a real folder that was swapped for another, and swapped back.
+swap='mv v1 away; mv v2 v1; cp v1/f "$BUILD_ONCE_OUT"; mv v1 v2; mv away v1'
+expect_exit 1 build-once c v1/f -- sh -c "$swap"
+expect_text err 'the input v1/f changed during the build'
+
 # Other changes in those folders don't count.
 copy='touch v1/new v2/new; ln -s v2 unrelated; cp far "$BUILD_ONCE_OUT"'
 expect_same "$(cat "$(build-once c far current/../in -- sh -c "$copy")")" 1
