@@ -1,5 +1,10 @@
+import file_details
+import io
 import sim
-import server/scenarios { CommandResult, remove_file, run_command, start_command, wait, write_file }
+import system
+import server/scenarios {
+  CommandResult, main_host, remove_file, run_command, start_command, wait, write_file,
+}
 import ./scene { marks, received, with_tool }
 
 with scenarios
@@ -90,6 +95,44 @@ test "whenever an input is edited, each output is kept under the contents that i
     for contents in ["old", "new"] {
       write_file("in", contents)
       expect received(run_command(call)) == contents
+    }
+  })
+}
+
+fn move(from: Str, to: Str) {
+  main_host().run_function(() => io.rename(system.any_path(from), system.any_path(to)))
+}
+
+// Ways to spell one input, each with the names that are looked up on the way to it.
+const routes: List<(Text, List<Text>)> = [
+  ("top/mid/f", ["top", "top/mid", "top/mid/f"]),
+  ("/here/top/mid/f", ["top", "top/mid", "top/mid/f"]),
+  ("side/../top/mid/f", ["side", "top", "top/mid", "top/mid/f"]),
+  ("side/near/f", ["side", "side/near", "top", "top/mid", "top/mid/f"]),
+]
+
+test "a build fails just if a name on the way to its input was away for a while" {
+  with_tool(() => {
+    for path in ["top/mid/f", "top/mid/g", "top/other/f", "side/f"] { write_file(path, "old") }
+    main_host().run_function(() => file_details.make_symlink("../top/mid", "side/near"))
+    (input, on_the_way) = each(routes)
+    moved = each("top", "top/mid", "top/mid/f", "top/mid/g", "top/other", "side", "side/near")
+
+    builder = start_command("a in {input} -- steps write:done sleep:3")
+    wait(1s)
+    move(moved, "away")
+    wait(1s)
+    move("away", moved)
+
+    // A folder's own times can't tell a move from this.
+    for folder in ["top", "top/mid", "side"] { write_file("{folder}/new", "") }
+
+    if on_the_way.has(moved) {
+      expect builder.wait_for_exit(1m) == 1 and builder.stdout() == ""
+      expect builder.stderr()
+        == "build-once: a failed: the input {input} changed during the build\n"
+    } else {
+      expect builder.wait_for_exit(1m) == 0 and builder.stderr() == ""
     }
   })
 }
