@@ -28,9 +28,9 @@
   contents match, in order. The working folder and the environment don't count.
 - A failure isn't remembered: a caller that comes after it builds again.
 - During a build, touching an input, changing its mode or making a hard link to it counts as a change,
-  and so does an edit that's undone, or replacing any symbolic link on the way to it. A real folder
-  above it that's swapped and swapped back isn't noticed.
-- On a disk whose times are coarser than 20 ms, an edit that's undone within one tick may be missed.
+  and so does an edit that's undone, or moving or replacing any folder or link on the way to it.
+- If the system can't watch those folders, or loses track, the builder warns and goes on. It may then
+  miss a folder that's swapped and swapped back.
 - An output that has another name (a hard link) is copied, with its mode and times, before it's given out.
 - A caller whose input gets new contents while it waits to become the builder fails without building.
 - A command has no input and no terminal, and all that it prints goes to the builder's standard error.

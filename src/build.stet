@@ -1,9 +1,11 @@
 // One build: the command, the checks on what it made, and its publication.
 import file_details
 import io
+import tasks
 import ./ancestry
 import ./command
 import ./inputs
+import ./lookout { Lookout }
 import ./recipe { Key }
 import ./request { Request }
 import ./rounds { Failure, Outcome }
@@ -57,6 +59,19 @@ fn make(store: Store, request: Request, key: Key, turn: io.File, edit printed: T
 
   claim before command.run(_, _, _, _, _) { not inputs.first_changed called }
 
+  // The way to them is watched from before the command until after that look, if it can be, and
+  // nothing is published if it was disturbed.
+  claim before command.run(_, _, _, _, _) {
+    request.inputs.is_empty() or lookout.start(request.inputs, _, _) returned _
+  }
+
+  claim before Lookout.stop(_) { inputs.first_changed returned _ }
+  claim before Store.publish(_, _, _, _) {
+    every lookout.start(_, _, _) returned started {
+      if started is not none { last Lookout.first_disturbed returned none }
+    }
+  }
+
   // The command is lent the lock on the name, and its calls can find this build from the start.
   claim before command.run(used, _, _, lent, _) {
     lent.handle == turn.handle
@@ -72,10 +87,30 @@ fn make(store: Store, request: Request, key: Key, turn: io.File, edit printed: T
 
   draft = store.new_draft(request.name)
   ancestry.note_builder(store, request.name)
-  if command.run(store, request, draft, turn, edit printed) is some(reason) { return reason }
-  if inputs.first_changed(request.inputs, before) is some(input) {
-    return "the input {input} changed during the build"
+  watch = if before.is_empty() {
+    none
+  } else {
+    lookout.start(request.inputs, before, store.new_work_folder(request.name))
   }
+
+  (_, disturbed) = tasks.all(
+    () => {
+      if command.run(store, request, draft, turn, edit printed) is some(reason) {
+        fail Failure { reason }
+      }
+
+      if inputs.first_changed(request.inputs, before) is some(input) {
+        fail Failure { reason: change_message(input) }
+      }
+
+      if watch is some(started) { started.stop() }
+    },
+    () => (try watch).first_disturbed(),
+  ) catch Failure(failure) {
+    return failure.reason
+  }
+
+  if disturbed is some(input) { return change_message(input) }
 
   store.detach(draft, request.name)
   made = file_details.metadata(draft, follow: false) else return no_output
@@ -85,3 +120,5 @@ fn make(store: Store, request: Request, key: Key, turn: io.File, edit printed: T
   store.publish(draft, key, request.name)
   none
 }
+
+fn change_message(input: Str) -> Text { "the input {input} changed during the build" }

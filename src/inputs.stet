@@ -13,8 +13,20 @@ pub data Contents { path: Text, digest: [u8; 32] }
 // Unlike a file's contents and its modification time, `changed` can't be put back after an edit.
 data Stamp { device: Int, inode: Int, changed: system.FileTime }
 
-// One input at one time. `links` are the symbolic links that led to it.
-pub data Sighting { contents: Contents, file: Stamp, links: List<Stamp> }
+// One input at one time. `links` and `passed` are those of its `links.Route`.
+pub data Sighting { contents: Contents, file: Stamp, links: List<Stamp>, passed: List<Text> }
+
+// Each folder on the way to the input, from the top down, with the name that's looked up in it.
+pub fn Sighting.lookups(self) -> List<(Text, Text)> {
+  var found = List<(Text, Text)>()
+  for path in [@contents.path] + @passed {
+    for at, byte in path.bytes {
+      if byte == '/' { found.push((path[..=at], path[at + 1..].cut('/').0)) }
+    }
+  }
+
+  found
+}
 
 // Linux before 6.13 takes a file's times from a clock that may only tick every 10 ms.
 const clock_tick = 20ms
@@ -79,14 +91,19 @@ fn look_at(given: Str) -> Sighting {
 
   path = system.any_path(given)
   real_path = io.real_path(path)
-  followed = links.on_the_way_to(given, real_path)
+  route = links.route_to(given, real_path)
   file = file_details.open_regular_file(path)
   metadata = file_details.metadata_of(file)
   var hash = sha256.Sha256.new()
   file.read_with(chunk => hash.add(chunk))
 
   contents = Contents { path: real_path, digest: hash.digest() }
-  Sighting { contents, file: stamp(metadata), links: followed.map(link => stamp(link)) }
+  Sighting {
+    contents,
+    file: stamp(metadata),
+    links: route.links.map(link => stamp(link)),
+    passed: route.passed,
+  }
 }
 
 fn stamp(metadata: unix.Metadata) -> Stamp {

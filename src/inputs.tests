@@ -83,14 +83,14 @@ test "each of several inputs counts, before a build and during it" {
 test "whenever an input is edited, each output is kept under the contents that it came from" {
   with_tool(() => {
     call = "a in -- steps copy:in"
-    operation = each(1..=150)
+    operation = each(1..=180)
     (_, edited) = sim.pause_at_file_operation(
       operation,
       1m,
       () => run_command(call),
       _ => write_file("in", "new"),
     )
-    if operation == 150 { expect edited is none }  // So no operation was left out.
+    if operation == 180 { expect edited is none }  // So no operation was left out.
 
     for contents in ["old", "new"] {
       write_file("in", contents)
@@ -134,5 +134,19 @@ test "a build fails just if a name on the way to its input was away for a while"
     } else {
       expect builder.wait_for_exit(1m) == 0 and builder.stderr() == ""
     }
+  })
+}
+
+test "a build that can't watch its input says so, and still compares it" {
+  with_tool(() => {
+    main_host().edit_disk(disk => { disk.max_watches = each(0, 1, 2) })
+    warning = "build-once: can't watch the inputs' folders, so a swap that's undone may be missed\n"
+    call = run_command("a in -- steps copy:in")
+    expect received(call) == "old" and call.stderr == warning
+
+    builder = start_command("a in -- steps copy:in sleep:2")
+    wait(1s)
+    write_file("in", "new")
+    expect builder.wait_for_exit(1m) == 1
   })
 }

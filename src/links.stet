@@ -16,17 +16,21 @@ pub OwnDescriptor is Shown {
   }
 }
 
-// Returns each link that's followed on the way to `given`, whether it stands for a folder, for the
-// file or for another link.
-pub fn on_the_way_to(given: Str, real_path: Str) -> List<unix.Metadata> {
+// The links that are followed on the way to a file, whether they stand for a folder, for the file
+// or for another link, and the path of each name that's passed. Both are empty if the way is
+// direct.
+pub data Route { links: List<unix.Metadata> = [], passed: List<Text> = [] }
+
+pub fn route_to(given: Str, real_path: Str) -> Route {
   // Most paths have none, and that's much quicker to tell than by looking at each of their names.
   if real_path == given or real_path == "{io.real_path(".")}/{given.trim_prefix("./")}" {
-    return []
+    return Route {}
   }
 
-  var links = List<unix.Metadata>()
+  var route = Route {}
   var reached = if given.starts_with("/") { "" } else { "." }, left = names_last_first(given)
   while left.pop() is some(name) {
+    route.passed.push("{reached}/{name}")
     path = system.any_path("{reached}/{name}")
     found = file_details.metadata(path, follow: false) else fail io.error(path, :missing)
     if found.kind is not :link or is_made_up(found) {
@@ -38,14 +42,14 @@ pub fn on_the_way_to(given: Str, real_path: Str) -> List<unix.Metadata> {
       continue
     }
 
-    if links.size == max_links { fail io.error(path, :link) }
-    links.push(found)
+    if route.links.size == max_links { fail io.error(path, :link) }
+    route.links.push(found)
     target = system.decode_file_name(file_details.link_target(path))
     if target.starts_with("/") { reached = "" }
     left.append(names_last_first(target))
   }
 
-  links
+  route
 }
 
 fn names_last_first(path: Str) -> List<Text> {

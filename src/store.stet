@@ -117,10 +117,13 @@ pub fn Store.has_finished(self, key: Key, name: Name) -> Bool {
 
 // Returns a path for a command to write to. It has never been used, so a process that survives from
 // an earlier build can't write there.
-pub fn Store.new_draft(self, name: Name) -> Path {
+pub fn Store.new_draft(self, name: Name) -> Path { "{@new_work_folder(name)}/{name}" }
+
+// It's discarded with the drafts.
+pub fn Store.new_work_folder(self, name: Name) -> Path {
   folder: Path = "{@root}/work/{name}/{unique_id()}"
   io.make_folders(folder, durable: false)
-  "{folder}/{name}"
+  folder
 }
 
 // Replaces a draft that has hard links with a copy, which a write to another name can't change.

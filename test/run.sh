@@ -88,11 +88,12 @@ expect_exit 1 build-once c v1/f -- sh -c "$swap"
 expect_text err 'the input v1/f changed during the build'
 
 # Other changes in those folders don't count.
-copy='touch v1/new v2/new; ln -s v2 unrelated; cp far "$BUILD_ONCE_OUT"'
+copy='touch v1/new v2/new; touch -m v1; chmod 700 v1; ln -s v2 unrelated; cp far "$BUILD_ONCE_OUT"'
 expect_same "$(cat "$(build-once c far current/../in -- sh -c "$copy")")" 1
 
 # The system's own links work too, and a loop of links is refused.
 expect_exit 0 build-once d /proc/self/cwd/far -- sh -c "$hello"
+expect_same "$(cat err)" ''
 ln -s loop loop
 expect_exit 2 build-once d loop -- true
 
