@@ -104,6 +104,9 @@ fn lead(store: Store, request: Request, key: Key, round: Round) -> Outcome {
   // Nor is it unlocked, or changed to a shared lock.
   claim never uses FileControl.flock except [Store.lock_name, Store.lock]
 
+  // A build is never told where its output will end up, so it can't write a part of it there.
+  claim never uses Store.finished except [Store.has_finished, Store.publish]
+
   // The waiters are given the outcome that this caller gets, unless that can't be written.
   claim if succeeds { Round.end(_, store, result) called }
 

@@ -57,6 +57,10 @@ spec fn is_accounted_for(path: Path, found: [Wait]) -> Bool {
     }
 }
 
+spec fn was_read(wait: Wait) -> Bool {
+  any io.File.read_all(_, _) returned contents { bytes.try_decode<Wait>(contents) == wait }
+}
+
 // Returns the waits that count, and removes the others.
 fn current(store: LockedStore) -> List<Wait> {
   // The wait in each file is returned, unless that file was found unlocked.
@@ -66,7 +70,12 @@ fn current(store: LockedStore) -> List<Wait> {
     }
   }
 
-  // A killed caller's wait isn't read.
+  // No other wait is returned, so none is made up,
+  claim if succeeds {
+    every wait in result { was_read(wait) }
+  }
+
+  // and a killed caller's wait isn't read.
   claim before io.File.read_all(file, _) {
     any is_locked(tested) returned true { tested.handle == file.handle }
   }
@@ -80,6 +89,7 @@ fn current(store: LockedStore) -> List<Wait> {
   paths = store.wait_files()
   for at, path in paths {
     invariant every earlier in paths[..at] { is_accounted_for(earlier, found) }
+    invariant every wait in found { was_read(wait) }
 
     file = io.open(path)
     if is_locked(file) {
