@@ -10,6 +10,20 @@
   differs waits for its turn at that name, and gets a file or an error of its own.
 - **Are the inputs of an inner call also inputs of the outer one?** No, because they may be scratch
   files of the outer build. If the outer output should follow them, list them in both calls.
+- **Should the working folder count?** It doesn't, so that scripts in different folders can share. But
+  two that each run their own `./gen` in one store then get the same file, unless it's an input.
+- **Should a call that has lost its variables be made to use its build's store?** It isn't, since the
+  tool may only write to a store that its variables name, or to ./.build-once. So a circle through two
+  stores, as after `env -i` and a `cd`, hangs, against rule 6. Finding the store would need the right
+  to write anywhere. Refusing such a call would also stop a build that keeps a store of its own.
+- **Should a build fail if an undone edit might have been missed?** It doesn't. An edit that stays is
+  always found, but one that's undone during the build can be missed, against rule 2, in three cases:
+  - The system can't watch the inputs' folders, or loses track. The builder warns and goes on. Failing
+    would stop every build on a machine that's out of inotify watches.
+  - The watch doesn't see it, as from another machine or through a hard link elsewhere, and it swaps a
+    folder, or falls within one tick of a disk whose times are coarser than 20 ms.
+  - It's made through a memory mapping that was written to before the build, of which Linux keeps no
+    trace. Ruling that out would mean refusing any input that's open for writing.
 
 ## Rules that must always hold
 1. I never get the path of a partial output.
@@ -29,9 +43,7 @@
 - A failure isn't remembered: a caller that comes after it builds again.
 - During a build, touching an input, changing its mode or making a hard link to it counts as a change,
   and so does an edit that's undone, or moving or replacing any folder or link on the way to it.
-- If the system can't watch those folders, or loses track, the builder warns and goes on. It may then
-  miss a folder that's swapped and swapped back.
-- An output that has another name (a hard link) is copied, with its mode and times, before it's given out.
+- An output that has a hard link is copied, with its mode and times, before it's given out.
 - A caller whose input gets new contents while it waits to become the builder fails without building.
 - A command has no input and no terminal, and all that it prints goes to the builder's standard error.
   If it fails, its waiters are shown the last 1 MiB of that.
