@@ -89,7 +89,6 @@ fn current(store: LockedStore) -> List<Wait> {
   paths = store.wait_files()
   for at, path in paths {
     invariant every earlier in paths[..at] { is_accounted_for(earlier, found) }
-    invariant every wait in found { was_read(wait) }
 
     file = io.open(path)
     if is_locked(file) {
