@@ -72,6 +72,13 @@ fn make(store: Store, request: Request, key: Key, turn: io.File, edit printed: T
     }
   }
 
+  // Those inputs are the listed ones, and the program that's run, if it's named by a path.
+  claim before command.run(_, ran, _, _, _) {
+    last inputs.survey(paths) returned _
+      and (every listed in ran.inputs { paths.has(listed) })
+      and if ran.program.has('/') { paths.has(ran.program) }
+  }
+
   // The command is lent the lock on the name, and its calls can find this build from the start.
   claim before command.run(used, _, _, lent, _) {
     lent.handle == turn.handle

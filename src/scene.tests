@@ -28,13 +28,19 @@ pub fn marks() -> Text { read_file("marks") else "" }
 
 pub fn run_program(name: Str) -> u8 {
   if name == "build-once" { return main.main() }
-  run_steps() catch e { io.report(99, "steps: {e}") }
+  run_steps(steps_of(name)) catch e { io.report(99, "steps: {e}") }
 }
 
-// Each argument is a step, such as `write:hello`.
-fn run_steps() -> u8 {
+// Any program but `steps` is a script, which has its steps after its #! line.
+fn steps_of(program: Str) -> List<Text> {
+  if program == "steps" { return Env.args().map(step => "{step}") }
+  io.read_text(system.any_path(program)).lines()[1].words().map(step => "{step}")
+}
+
+// A step is a word such as `write:hello`.
+fn run_steps(steps: [Text]) -> u8 {
   out: Path = "{Env.get("BUILD_ONCE_OUT") else panic("steps only runs in a build")}"
-  for step in Env.args() {
+  for step in steps {
     (verb, some(value)) = step.cut(':') else panic("a step has a colon")
     match verb {
       "write" => append(out, value)
