@@ -10,8 +10,13 @@
   differs waits for its turn at that name, and gets a file or an error of its own.
 - **Are the inputs of an inner call also inputs of the outer one?** No, because they may be scratch
   files of the outer build. If the outer output should follow them, list them in both calls.
-- **Should the working folder count?** It doesn't, so that scripts in different folders can share. But
-  two that each run their own `./gen` in one store then get the same file, unless it's an input.
+- **Does a call always keep its finished file if its program is listed?** Not if another input could
+  as well be that program, since that would break rule 7: `x/gen y/gen -- ./gen` has the same words and
+  inputs in x and in y. Each program then gets its own file, and an older version's isn't used. That's
+  when another input is a script or a binary, and its real path ends in as many of the word's names.
+- **Should a store from before rule 7 be trusted?** It is, so that calls keep their files. But if y once
+  ran its own `./gen` while it listed x's, that file is now taken for one that x's made, and nothing
+  shows otherwise. Deleting such a store rules that out.
 - **Should a call that has lost its variables be made to use its build's store?** It isn't, since the
   tool may only write to a store that its variables name, or to ./.build-once. So a circle through two
   stores, as after `env -i` and a `cd`, hangs, against rule 6. Finding the store would need the right
@@ -33,6 +38,8 @@
 4. If the build that I'm waiting for fails, I get its error, and I don't run it again.
 5. If the builder is killed, exactly one of its waiters takes over, and the rest share that outcome.
 6. I never wait forever in a circle: the wait that would close it is refused, and no other is.
+7. If I name my program by a path, I never get a file that another program, or another version of it,
+   made.
 
 ## Other rules
 - A name is one file name, which can't start with a dash. Inputs and outputs are regular files, and
@@ -40,6 +47,8 @@
   command doesn't get the caller's descriptors.
 - Two calls want the same file if their names, their commands' words and their inputs' real paths and
   contents match, in order. The working folder and the environment don't count.
+- A program that's named by a path adds no input if one with its real path is listed. A hard link is
+  another input. Either way, a change to the path that names the program fails the build.
 - A failure isn't remembered: a caller that comes after it builds again.
 - During a build, touching an input, changing its mode or making a hard link to it counts as a change,
   and so does an edit that's undone, or moving or replacing any folder or link on the way to it.

@@ -31,7 +31,8 @@ pub fn attempt(store: Store, request: Request, key: Key, turn: io.File) -> Outco
 fn make(store: Store, request: Request, key: Key, turn: io.File, edit printed: Tail) -> Text? {
   // A draft is published only under the key of the inputs that were seen before its command ran,
   claim before Store.publish(_, _, published, _) {
-    last inputs.survey(request.inputs) returned seen and published == recipe.key(request, seen)
+    last inputs.survey(request.all_inputs()) returned seen
+      and published == recipe.key(request, seen)
   }
 
   claim before command.run(_, _, _, _, _) { inputs.survey returned _ }
@@ -39,7 +40,7 @@ fn make(store: Store, request: Request, key: Key, turn: io.File, edit printed: T
 
   // with a tick of the clock in between, so that no edit can leave a stamp as it was,
   claim before command.run(_, _, _, _, _) {
-    request.inputs.is_empty()
+    request.all_inputs().is_empty()
       or after inputs.survey(_) returned _ { inputs.wait_for_tick returned _ }
   }
 
@@ -54,7 +55,7 @@ fn make(store: Store, request: Request, key: Key, turn: io.File, edit printed: T
   // and only if those inputs were found unchanged after it.
   claim before Store.publish(_, _, _, _) {
     last inputs.survey returned seen
-      and last inputs.first_changed(request.inputs, seen) returned none
+      and last inputs.first_changed(request.all_inputs(), seen) returned none
   }
 
   claim before command.run(_, _, _, _, _) { not inputs.first_changed called }
@@ -62,7 +63,7 @@ fn make(store: Store, request: Request, key: Key, turn: io.File, edit printed: T
   // The way to them is watched from before the command until after that look, if it can be, and
   // nothing is published if it was disturbed.
   claim before command.run(_, _, _, _, _) {
-    request.inputs.is_empty() or lookout.start(request.inputs, _, _) returned _
+    request.all_inputs().is_empty() or lookout.start(request.all_inputs(), _, _) returned _
   }
 
   claim before Lookout.stop(_) { inputs.first_changed returned _ }
@@ -74,9 +75,9 @@ fn make(store: Store, request: Request, key: Key, turn: io.File, edit printed: T
 
   // Those inputs are the listed ones, and the program that's run, if it's named by a path.
   claim before command.run(_, ran, _, _, _) {
-    last inputs.survey(paths) returned _
-      and (every listed in ran.inputs { paths.has(listed) })
-      and if ran.program.has('/') { paths.has(ran.program) }
+    last inputs.survey(surveyed) returned _
+      and (every listed in ran.inputs { surveyed.has(listed) })
+      and if ran.program.has('/') { surveyed.has(ran.program) }
   }
 
   // The command is lent the lock on the name, and its calls can find this build from the start.
@@ -88,7 +89,8 @@ fn make(store: Store, request: Request, key: Key, turn: io.File, edit printed: T
 
   claim if succeeds and result is none { Store.publish(store, _, key, request.name) returned _ }
 
-  before = inputs.survey(request.inputs)
+  paths = request.all_inputs()
+  before = inputs.survey(paths)
   if recipe.key(request, before) != key { return "an input changed before the build" }
   if not before.is_empty() { inputs.wait_for_tick() }
 
@@ -97,7 +99,7 @@ fn make(store: Store, request: Request, key: Key, turn: io.File, edit printed: T
   watch = if before.is_empty() {
     none
   } else {
-    lookout.start(request.inputs, before, store.new_work_folder(request.name))
+    lookout.start(paths, before, store.new_work_folder(request.name))
   }
 
   (_, disturbed) = tasks.all(
@@ -106,7 +108,7 @@ fn make(store: Store, request: Request, key: Key, turn: io.File, edit printed: T
         fail Failure { reason }
       }
 
-      if inputs.first_changed(request.inputs, before) is some(input) {
+      if inputs.first_changed(paths, before) is some(input) {
         fail Failure { reason: change_message(input) }
       }
 

@@ -61,3 +61,35 @@ test "a build fails if its program's path led elsewhere for a while, however tha
     expect builder.stderr() == "build-once: a failed: the input ./gen changed during the build\n"
   })
 }
+
+test "a program that's listed already adds nothing, however it's spelled" {
+  with_tool(() => {
+    script("x/gen", "mark:x write:made")
+    point("gen", "x/gen")
+    word = each("./gen", "x/gen", "/here/x/../gen")
+    first = run_command("a in -- {word}")
+    for spelling in ["gen", "./gen", "x/gen", "/here/x/gen", "x/../gen"] {
+      expect run_command("a in {spelling} -- {word}") == first
+    }
+
+    expect received(first) == "made" and marks() == "x"
+  })
+}
+
+// The keys are from the version in which a program had to be listed.
+const earlier_keys: List<(Text, Text)> = [
+  ("in -- steps write:made", "aca2a62102e41c2828631356bef9d818b19037ba46c278a4f8734a7601c57a40"),
+  ("in gen -- ./gen", "fc8c473394533a557a2e5823a1bbb23509e6b6517c247e8c56a69c31674aa316"),
+  ("other in -- ./gen", "0e8156a4c2e87fc856f92f1a0e4765939f2cb28e8710dec499c3e9b201edb78b"),
+  ("x/gen other in -- x/gen", "ef9cf690df81164838cce5d9873bb7b8ae3df83cbb4d76b7f7987ad71a3968a0"),
+  ("x/gen y/gen -- x/gen", "c23202b8985ed9d78391b4b6ac7906f491ccbe327998ae621dca423070ce1150"),
+]
+
+test "a call that lists its program keeps its finished file" {
+  with_tool(() => {
+    for program in ["x/gen", "y/gen", "other"] { script(program, "write:made") }
+    point("gen", "other")
+    (call, earlier_key) = each(earlier_keys)
+    expect run_command("a {call}").stdout == "/here/.build-once/done/{earlier_key}/a\n"
+  })
+}

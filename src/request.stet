@@ -6,6 +6,15 @@ pub type Name = Text where is_file_name(it)
 
 pub data Request { name: Name, inputs: List<Text>, program: Text, arguments: List<Text> }
 
+// Any other program is looked up in PATH.
+pub fn Request.has_program_path(self) -> Bool { @program.has('/') }
+
+// The inputs that are listed, and then the program's path. That's here even if its file is listed,
+// since this may be another way to the file, and it's the one that the command takes.
+pub fn Request.all_inputs(self) -> List<Text> {
+  if @has_program_path() { @inputs + [@program] } else { @inputs }
+}
+
 pub table Mistake | message: Str {
   no_name         | "the output needs a name"
   bad_name        | "the output's name has to be a file name, with no slash and no dash at its start"

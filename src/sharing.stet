@@ -32,7 +32,7 @@ pub fn obtain(store: Store, request: Request, parent: Text?) -> Path {
   claim if succeeds {
     any inputs.survey(paths) returned seen {
       own_key = recipe.key(request, seen)
-      paths == request.inputs
+      paths == request.all_inputs()
         and identical(result, store.finished(own_key, request.name))
         and (saw_published(store, own_key, request.name)
           or any Round.wait(round) returned some(:built) { round.key == own_key })
@@ -69,7 +69,7 @@ pub fn obtain(store: Store, request: Request, parent: Text?) -> Path {
     if told is some(:failed(failure)) { fails rounds.Failure(own) and own == failure }
   }
 
-  key = recipe.key(request, inputs.survey(request.inputs))
+  key = recipe.key(request, inputs.survey(request.all_inputs()))
   if not store.has_finished(key, request.name) {
     round = rounds.join(store, key, parent.map(waiter => Wait { waiter, wanted: request.name }))
     shared_outcome = round.wait()
