@@ -17,10 +17,6 @@
 - **Should a store from before rule 7 be trusted?** It is, so that calls keep their files. But if y once
   ran its own `./gen` while it listed x's, that file is now taken for one that x's made, and nothing
   shows otherwise. Deleting such a store rules that out.
-- **Should a call that has lost its variables be made to use its build's store?** It isn't, since the
-  tool may only write to a store that its variables name, or to ./.build-once. So a circle through two
-  stores, as after `env -i` and a `cd`, hangs, against rule 6. Finding the store would need the right
-  to write anywhere. Refusing such a call would also stop a build that keeps a store of its own.
 - **Should a build fail if an undone edit might have been missed?** It doesn't. An edit that stays is
   always found, but one that's undone during the build can be missed, against rule 2, in three cases:
   - The system can't watch the inputs' folders, or loses track. The builder warns and goes on. Failing
@@ -40,6 +36,7 @@
 6. I never wait forever in a circle: the wait that would close it is refused, and no other is.
 7. If I name my program by a path, I never get a file that another program, or another version of it,
    made.
+8. A call that a build started never waits or builds in another store.
 
 ## Other rules
 - A name is one file name, which can't start with a dash. Inputs and outputs are regular files, and
@@ -61,8 +58,9 @@
 - A command inherits the lock on its output's name as descriptor 100.
 - No wait has a time limit.
 - Circles go by name, so a build can't wait for its own name, even with another command.
-- A call from a build uses that build's store, whatever its BUILD_ONCE_DIR says.
-- A call is part of the build that started it, whatever its variables say, provided that it uses the
-  same store. Any other call is part of the build that BUILD_ONCE_PARENT names, if that's going on.
+- A call that still has its build's BUILD_ONCE_PARENT_DIR uses that store, and so isn't refused,
+  whatever its BUILD_ONCE_DIR says. Any path that leads to the build's store will do.
+- A call is part of the build that started it, whatever its variables say. Any other call is part of
+  the build that BUILD_ONCE_PARENT names, if that's going on in the store that it uses.
 - If a builder can't write its outcome, as on a full disk, a waiter takes over as if it had been killed.
 - A power cut may lose a finished output, which is then built again. It never leaves a part of one.

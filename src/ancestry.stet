@@ -8,46 +8,77 @@ import system
 import unix
 import ./command
 import ./request { Name }
-import ./store { Store }
+import ./store { Build, Store, build_locked_by }
 
 // `identity` has the start time as well as the ID, which the system may use again.
-data Relative { identity: Text, parent: Int }
+data Relative { pid: Int, identity: Text, parent: Int }
 
 pub fn note_builder(store: Store, name: Name) {
   me = look_up(Process.pid()) else return
   io.save(store.builder_note(name), me.identity, durable: false)
 }
 
+// Returns the build that the system shows to have started this call, whichever store that's in.
+pub fn starting_build() -> Build? {
+  if inherited_lock() is some(build) { return build }
+  for relative in lineage() {
+    found = run_by(relative) else lock_at("{relative.pid}", command.lock_descriptor)
+    if found is not none { return found }
+  }
+
+  none
+}
+
+// `store` has to be that of the `starting_build`, if there is one.
 pub fn enclosing_build(store: Store) -> Text? {
   // A call is only taken to be outside every build if nothing says otherwise.
   claim if succeeds and result is none {
-    inherited_lock(store) returned none
+    inherited_lock() returned none
       and nearest_builder(store) returned none
       and named_by_variable(store) returned none
   }
 
   claim if succeeds and result is some(name) {
-    inherited_lock(store) returned some(name)
+    (last inherited_lock() returned some(build) and build.name == name)
       or nearest_builder(store) returned some(name)
       or named_by_variable(store) returned some(name)
   }
 
   // The variable never overrules the system.
   claim before named_by_variable(_) {
-    inherited_lock(store) returned none and nearest_builder(store) returned none
+    inherited_lock() returned none and nearest_builder(store) returned none
   }
 
-  inherited_lock(store) else nearest_builder(store) else named_by_variable(store)
+  inherited_lock()?.name else nearest_builder(store) else named_by_variable(store)
 }
 
 // This works even for a process that has outlived its builder.
-fn inherited_lock(store: Store) -> Text? {
-  // The descriptor may be closed, or be anything at all that a script has opened.
-  target = io.real_path(system.any_path("/proc/self/fd/{command.lock_descriptor}")) catch _ {
-    return none
+fn inherited_lock() -> Build? { lock_at("self", command.lock_descriptor) }
+
+// The descriptor may be closed or hidden, or be anything at all that a script has opened.
+fn lock_at(process: Str, descriptor: Int) -> Build? {
+  path = system.any_path("/proc/{process}/fd/{descriptor}")
+  build_locked_by(io.real_path(path)) catch _ { none }
+}
+
+// Returns the build that `relative` is the builder of. A command may have closed its lock, and only
+// root can see the one that its tracker has. But the builder has it open too, under some number.
+fn run_by(relative: Relative) -> Build? {
+  // Other programs may have a great many descriptors, and few have a `--` on their command line.
+  words = io.read("/proc/{relative.pid}/cmdline") catch _ { return none }
+  if not words.contains("\u{0}--\u{0}") { return none }
+
+  descriptors = io.list_names("/proc/{relative.pid}/fd") catch _ { return none }
+  for descriptor in descriptors.filter_map(name => name.to_int()) {
+    build = lock_at("{relative.pid}", descriptor) else continue
+    if builder_of(build.store, build.name) == relative.identity { return build }
   }
 
-  store.name_locked_by(target)
+  none
+}
+
+fn builder_of(store: Store, name: Str) -> Text? {
+  io.read_text(store.builder_note(name)) catch io.Error { reason: :missing, .. } { return none }
 }
 
 // For a call that a server makes for a build, or one that can't see /proc.
@@ -73,20 +104,25 @@ fn named_by_variable(store: Store) -> Text? {
 fn nearest_builder(store: Store) -> Text? {
   var names_by_builder = Map<Text, Text>()
   for name in store.names_with_drafts() {
-    identity = io.read_text(store.builder_note(name)) catch io.Error { reason: :missing, .. } {
-      continue
-    }
-
-    names_by_builder[identity] = name
+    if builder_of(store, name) is some(identity) { names_by_builder[identity] = name }
   }
 
-  var pid = Process.pid()
-  while look_up(pid) is some(relative) {
+  for relative in lineage() {
     if names_by_builder.get(relative.identity) is some(name) { return name }
-    pid = relative.parent
   }
 
   none
+}
+
+// This process, and then its ancestors for as far as they can be seen.
+fn lineage() -> List<Relative> {
+  var found = List<Relative>(), pid = Process.pid()
+  while look_up(pid) is some(relative) {
+    pid = relative.parent
+    found.push(relative)
+  }
+
+  found
 }
 
 // Any failure means that the process can't be seen. It may be hidden, as another user's, and one
@@ -100,8 +136,8 @@ fn look_up(pid: Int) -> Relative? {
 fn parse_stat(pid: Int, stat: Str) -> Relative? {
   fields = (try stat.cut_last(')').1).words().list()
   (parent, start_time) = (try fields.get(1), try fields.get(19))
-  Relative { identity: "{pid} {start_time}", parent: try parent.to_int() }
+  Relative { pid, identity: "{pid} {start_time}", parent: try parent.to_int() }
 }
 
 expect parse_stat(7, "7 (a) 1 b) S 5 7 7 0 -1 4194304 90 0 0 0 0 0 0 0 20 0 1 0 8142 2654208 230\n")
-  == Relative { identity: "7 8142", parent: 5 }
+  == Relative { pid: 7, identity: "7 8142", parent: 5 }

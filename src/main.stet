@@ -8,7 +8,7 @@ import ./links
 import ./request { Request }
 import ./rounds
 import ./sharing
-import ./store { Store }
+import ./store { Build, Store }
 import ./waits
 
 // The claims on the listed functions say when a file may be published or a wait recorded.
@@ -19,6 +19,9 @@ claim never uses waits.write except [waits.record]
 // Only the end of a round takes live waits off the record.
 claim never uses waits.forget_round except [rounds.clear_away]
 claim never uses rounds.clear_away except [rounds.join, rounds.Round.end]
+
+// No store is made or used but the one that `answer` has checked.
+claim never uses Store.open except [answer]
 
 // A caller only waits for a build in two places, which the claims on `sharing.obtain` cover.
 claim never uses store.wait_for_lock except [rounds.Round.wait, Store.lock_name, Store.lock]
@@ -47,6 +50,16 @@ fn report(exit: Exit, message: Str) -> u8 {
   io.report(exit.code, "build-once: {system.unquoted_line(message)}")
 }
 
+// This call would use a store other than that of `build`, which started it.
+data OtherStore { build: Build }
+
+OtherStore is Shown {
+  fn text(self) -> Text {
+    "this call is part of the build of {@build.name}, and can't use any store but "
+      + "{@build.store.root.display()} (pass on BUILD_ONCE_PARENT_DIR)"
+  }
+}
+
 fn answer(wanted: Request) {
   // A call from a build says which that is.
   claim before sharing.obtain(store, _, parent) {
@@ -60,9 +73,24 @@ fn answer(wanted: Request) {
     }
   }
 
-  store = Store.open(
+  // Whatever the variables say, no other store is opened once that build has been found,
+  claim before Store.open(folder) {
+    last ancestry.starting_build() returned found
+      and if found is some(starter) { io.is_same_file(folder, starter.store.root) returned true }
+  }
+
+  // and the store that's opened is the one that it waits and builds in.
+  claim before sharing.obtain(used, _, _) {
+    last Store.open returned opened and identical(used, opened)
+  }
+
+  chosen =
     settings.path("BUILD_ONCE_PARENT_DIR") else settings.path("BUILD_ONCE_DIR") else ".build-once"
-  )
+  if ancestry.starting_build() is some(starter) and not starter.store.is_at(chosen) {
+    fail OtherStore { build: starter }
+  }
+
+  store = Store.open(chosen)
   path = sharing.obtain(store, wanted, ancestry.enclosing_build(store))
   io.write_stdout(system.raw_name_bytes("{path.display()}\n"))
 }
@@ -104,6 +132,7 @@ fn main() -> u8 {
     return match e {
       rounds.Failure(failure) => report(:build_failed, "{wanted.name} failed: {failure.reason}")
       waits.Circle(circle) => report(:circle, "circular wait: {circle.names.join(" -> ")}")
+      OtherStore(error) => report(:trouble, "{error}")
       links.OwnDescriptor(error) => report(:trouble, "{error}")
       io.Error(error) => report(:trouble, "{error}")
       settings.Invalid(error) => report(:trouble, "{error}")

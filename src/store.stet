@@ -19,12 +19,20 @@ import ./request { Name }
 // The root is absolute, so that the paths in it work from any folder.
 pub type Store { pub readonly root: Path }
 
-pub fn Store.open(folder: Path) -> Store {
-  for section in ["done", "work", "rounds", "names", "waits"] {
-    io.make_folders("{folder}/{section}")
-  }
+const sections: List<Text> = ["done", "work", "rounds", "names", "waits"]
 
+pub fn Store.open(folder: Path) -> Store {
+  for section in sections { io.make_folders("{folder}/{section}") }
   Store { root: system.any_path(io.real_path(folder)) }
+}
+
+// Whether opening `folder` would give this store. It creates nothing.
+pub fn Store.is_at(self, folder: Path) -> Bool {
+  claim if succeeds and result { io.is_same_file(folder, @root) returned true }
+
+  io.is_same_file(folder, @root) catch io.Error { reason: :not_folder | :denied | :invalid, .. } {
+    false
+  }
 }
 
 // The store while its lock is held, which is the only way to reach the rounds and the waits.
@@ -51,9 +59,17 @@ pub fn Store.is_name_locked(self, name: Name) -> Bool {
 
 fn Store.name_file(self, name: Name) -> Path { "{@root}/names/{name}" }
 
-// Returns the name whose lock is the file at `real_path`, if it's one of this store's.
-pub fn Store.name_locked_by(self, real_path: Str) -> Text? {
-  real_path.strip_prefix("{@root.display()}/names/")
+// The build of one name, in one store.
+pub data Build { store: Store, name: Text }
+
+// Returns the build whose lock is the file at `real_path`, if that's a name's lock in any store.
+pub fn build_locked_by(real_path: Str) -> Build? {
+  (folder, name) = real_path.cut_last('/')
+  if not folder.ends_with("/names") { return none }
+
+  root = system.any_path(io.real_path(system.any_path("{folder}/..")))
+  if sections.any(section => io.stat_no_follow("{root}/{section}") is none) { return none }
+  Build { store: Store { root }, name: try name }
 }
 
 // An exclusive lock on `file` was granted.
