@@ -8,3 +8,59 @@ mkdir -p .build-once/work
 echo x > .build-once/work/.DS_Store
 expect_exit 1 build-once a -- sh -c 'echo it-ran; exit 5'
 expect_text err it-ran
+
+# Prints all that comes of a finished file, a new build, a failure, a nested build, and a circle that
+# only the ancestors show.
+write='echo ran >&2; echo whole > "$BUILD_ONCE_OUT"'
+ask() { timeout 10 build-once "$@" 2>&1 || echo "exit $?"; }
+answers() {
+  ask finished -- sh -c "$write"
+  ask new -- sh -c "$write"
+  ask broken -- sh -c 'echo oops; exit 5'
+  ask outer -- sh -c 'build-once inner -- sh -c "$0" > "$BUILD_ONCE_OUT"' "$write"
+  ask a -- build-once b -- bash -c 'exec env -i "$PROGRAM" a -- true 100>&-'
+}
+
+fresh_store() { rm -rf .build-once; build-once finished -- sh -c "$write" > /dev/null 2>&1; }
+
+# plant KIND PATH
+plant() {
+  case $1 in
+    file) printf '\377\n' > "$2" ;;
+    unreadable) touch "$2"; chmod 0 "$2" ;;
+    locked) ln held "$2" ;;
+    pipe) mkfifo "$2" ;;
+    folder) mkdir -p "$2/builder" ;;
+    link_out) ln -s / "$2" ;;
+    link_to_nothing) ln -s nothing "$2" ;;
+    link_to_itself) ln -s "./${2##*/}" "$2" ;;
+  esac
+}
+
+new_case kinds
+exec 9> held
+flock 9
+fresh_store
+answers > expected
+expect_text expected 'circular wait: b -> a -> b'
+
+# Some names are close to the tool's own, as a backup's or a file manager's are.
+key=$(basename "$(dirname .build-once/done/*/inner)")
+id=$(printf %032d 0)
+for kind in file unreadable locked pipe folder link_out link_to_nothing link_to_itself; do
+  for folders in . done work rounds names waits 'work names'; do
+    fresh_store
+    for folder in $folders; do
+      for name in .DS_Store -x "$(printf 'caf\351')" $key.tmp $key.$id~ ._$key.$id ab.$id; do
+        plant $kind ".build-once/$folder/$name"
+        echo ".build-once/$folder/$name"
+      done
+    done > planted
+
+    answers > got
+    expect_same "$kind in $folders: $(cat got)" "$kind in $folders: $(cat expected)"
+    while read -r path; do
+      [ -e "$path" ] || [ -L "$path" ] || fail "$path, a $kind, was removed"
+    done < planted
+  done
+done
