@@ -62,5 +62,7 @@
   whatever its BUILD_ONCE_DIR says. Any path that leads to the build's store will do.
 - A call is part of the build that started it, whatever its variables say. Any other call is part of
   the build that BUILD_ONCE_PARENT names, if that's going on in the store that it uses.
+- A file that the tool didn't make, directly in the store or in one of its top folders, changes no
+  answer and is left alone, unless the tool needs its name.
 - If a builder can't write its outcome, as on a full disk, a waiter takes over as if it had been killed.
 - A power cut may lose a finished output, which is then built again. It never leaves a part of one.

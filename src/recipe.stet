@@ -18,7 +18,11 @@ claim every recipe: Recipe { bytes.try_decode<Recipe>(bytes.encode(recipe)) == r
 // `x/gen y/gen -- ./gen` does, that one's position follows.
 pub type Key = Text
 
+pub fn is_key(text: Str) -> Bool { text.size is 64 | 80 and codec.from_hex(text) is not none }
+
 pub fn key(request: Request, seen: [Sighting]) -> Key {
+  claim is_key(result)
+
   recipe = recipe_of(request, seen)
   hash = sha256.sha256(bytes.encode(recipe))
   if program_of(request, seen) is some(program) and not stands_out(request.program, program, seen) {

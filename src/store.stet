@@ -9,11 +9,13 @@
 //   lock                  Locked briefly, to join a round or end one.
 //
 // Locks are taken in that order: a round's, a name's, and then the store's.
+//
+// Other programs leave files here too, so a listing only gives the names that this one made.
 import codec
 import file_details
 import io
 import system
-import ./recipe { Key }
+import ./recipe { Key, is_key }
 import ./request { Name }
 
 // The root is absolute, so that the paths in it work from any folder.
@@ -113,10 +115,16 @@ pub fn LockedStore.new_wait_file(self, key: Key) -> Path { "{@root}/waits/{key}.
 pub fn LockedStore.wait_files(self, of_key: Key? = none) -> List<Path> {
   var paths = List<Path>()
   for name in io.list_names("{@root}/waits") {
-    if of_key is none or name.cut('.').0 == of_key { paths.push("{@root}/waits/{name}") }
+    key = key_of_wait(name) else continue
+    if of_key is none or key == of_key { paths.push("{@root}/waits/{name}") }
   }
 
   paths
+}
+
+fn key_of_wait(file_name: Str) -> Key? {
+  (key, some(id)) = file_name.cut('.') else return none
+  if is_key(key) and codec.from_hex(id)?.size == id_bytes { key } else { none }
 }
 
 pub fn Store.finished(self, key: Key, name: Name) -> Path { "{@root}/done/{key}/{name}" }
@@ -155,7 +163,14 @@ pub fn Store.detach(self, draft: Path, name: Name) {
 
 pub fn Store.builder_note(self, name: Str) -> Path { "{@root}/work/{name}/builder" }
 
-pub fn Store.names_with_drafts(self) -> List<Text> { io.list_names("{@root}/work") }
+// A builder makes its name's lock before its folder.
+pub fn Store.names_with_drafts(self) -> List<Name> {
+  io.list("{@root}/work").filter_map(entry => {
+    name = try Name.of(entry.name)
+    is_ours = entry.stat.kind is :folder and io.stat_no_follow(@name_file(name))?.kind == :file
+    if is_ours { name } else { none }
+  })
+}
 
 // A draft that can't be removed only wastes space, which is no reason to fail a build.
 pub fn Store.discard_drafts(self, name: Name) {
@@ -177,4 +192,6 @@ pub fn Store.publish(self, draft: Path, key: Key, name: Name) {
   io.rename(draft, @finished(key, name))
 }
 
-fn unique_id() -> Text { codec.hex(Random.bytes(16)) }
+const id_bytes = 16
+
+fn unique_id() -> Text { codec.hex(Random.bytes(id_bytes)) }
