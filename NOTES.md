@@ -1,15 +1,6 @@
 # Notes
 
 ## Open questions about the spec
-- **What does a caller get if an input changes during the build?** The spec only says that it doesn't
-  get the output. The build fails, for all its waiters, and isn't tried again, since a command that
-  changes its own input would be tried forever.
-- **Is a command that dies by a signal a killed builder?** No. The builder is the call of this tool.
-  A command that crashes has failed, or each waiter in turn would run it and crash too.
-- **Who counts as a build's waiter?** A caller with the same name, command and inputs. One that
-  differs waits for its turn at that name, and gets a file or an error of its own.
-- **Are the inputs of an inner call also inputs of the outer one?** No, because they may be scratch
-  files of the outer build. If the outer output should follow them, list them in both calls.
 - **Does a call always keep its finished file if its program is listed?** Not if another input could
   as well be that program, since that would break rule 7: `x/gen y/gen -- ./gen` has the same words and
   inputs in x and in y. Each program then gets its own file, and an older version's isn't used. That's
@@ -17,14 +8,6 @@
 - **Should a store from before rule 7 be trusted?** It is, so that calls keep their files. But if y once
   ran its own `./gen` while it listed x's, that file is now taken for one that x's made, and nothing
   shows otherwise. Deleting such a store rules that out.
-- **Should a build fail if an undone edit might have been missed?** It doesn't. An edit that stays is
-  always found, but one that's undone during the build can be missed, against rule 2, in three cases:
-  - The system can't watch the inputs' folders, or loses track. The builder warns and goes on. Failing
-    would stop every build on a machine that's out of inotify watches.
-  - The watch doesn't see it, as from another machine or through a hard link elsewhere, and it swaps a
-    folder, or falls within one tick of a disk whose times are coarser than 20 ms.
-  - It's made through a memory mapping that was written to before the build, of which Linux keeps no
-    trace. Ruling that out would mean refusing any input that's open for writing.
 
 ## Rules that must always hold
 1. I never get the path of a partial output.
@@ -46,6 +29,14 @@
   contents match, in order. The working folder and the environment don't count.
 - A program that's named by a path adds no input if one with its real path is listed. A hard link is
   another input. Either way, a change to the path that names the program fails the build.
+- A build's waiters are the callers that want the same file. One with another command or other inputs
+  takes its turn at the name, and gets its own outcome.
+- An inner call's inputs aren't the outer call's, for now. If the outer output should follow them, list
+  them in both calls.
+- An input that changes during a build fails it, for all its waiters, with no retry.
+- A command that dies by a signal has failed. Only a killed call of this tool is replaced.
+- A build goes on, with a warning, if its inputs' folders can't be watched. README.md says which undone
+  edits can then be missed, and which always can.
 - A failure isn't remembered: a caller that comes after it builds again.
 - During a build, touching an input, changing its mode or making a hard link to it counts as a change,
   and so does an edit that's undone, or moving or replacing any folder or link on the way to it.
