@@ -10,6 +10,14 @@ for byte in a b; do
   expect_same "$(cat "$(build-once end big -- sh -c 'tail -c 1 big > "$BUILD_ONCE_OUT"')")" $byte
 done
 
+# So does a program's, though it isn't listed.
+cp /bin/sh shell
+truncate -s 200M shell
+for byte in a b; do
+  printf $byte >> shell
+  expect_same "$(cat "$(build-once end -- ./shell -c 'tail -c 1 shell > "$BUILD_ONCE_OUT"')")" $byte
+done
+
 mkdir many
 (cd many; touch $(seq 10000))
 expect_exit 1 build-once all many/* -- sh -c 'echo edit > many/9999; echo > "$BUILD_ONCE_OUT"'
