@@ -1,45 +1,48 @@
 # Notes
 
 ## Open questions about the spec
-- **Does a call always keep its finished file if its program is listed?** Not if another input could
-  as well be that program, since that would break rule 7: `x/gen y/gen -- ./gen` has the same words and
-  inputs in x and in y. Each program then gets its own file, and an older version's isn't used. That's
-  when another input is a script or a binary, and its real path ends in as many of the word's names.
-- **Should a store from before rule 7 be trusted?** It is, so that calls keep their files. But if y once
-  ran its own `./gen` while it listed x's, that file is now taken for one that x's made, and nothing
-  shows otherwise. Deleting such a store rules that out.
+None.
 
 ## Rules that must always hold
 1. I never get the path of a partial output.
 2. I never get an output whose inputs changed while it was built, or that was built from other
    inputs or by another command than mine.
-3. However many of us ask at once, the command runs once, and we all get the same path.
+3. However many of us ask at once, or find an output out of date at once, the command runs once, and
+   we all get the same path.
 4. If the build that I'm waiting for fails, I get its error, and I don't run it again.
 5. If the builder is killed, exactly one of its waiters takes over, and the rest share that outcome.
 6. I never wait forever in a circle: the wait that would close it is refused, and no other is.
 7. If I name my program by a path, I never get a file that another program, or another version of it,
    made.
 8. A call that a build started never waits or builds in another store.
+9. I never get an output that was made from another version of an input that it follows, however deep,
+   even after a kill or a power cut.
+10. The tool never changes or replaces a file whose path it has given out.
 
 ## Other rules
 - A name is one file name, which can't start with a dash. Inputs and outputs are regular files, and
   an input may be a link to one. An input such as /dev/stdin or /dev/fd/3 is refused, since the
   command doesn't get the caller's descriptors.
 - Two calls want the same file if their names, their commands' words and their inputs' real paths and
-  contents match, in order. The working folder and the environment don't count.
+  contents match, in order, and so does a program that they name by a path. The working folder and the
+  environment don't count.
 - A program that's named by a path adds no input if one with its real path is listed. A hard link is
   another input. Either way, a change to the path that names the program fails the build.
 - A build's waiters are the callers that want the same file. One with another command or other inputs
   takes its turn at the name, and gets its own outcome.
-- An inner call's inputs aren't the outer call's, for now. If the outer output should follow them, list
-  them in both calls.
+- An output follows every input of each call in its build, to any depth, even of one that exits with 1.
+  I get the newest finished file whose followed inputs are all the same, or else a new one.
+- A file in a build's scratch folder isn't followed by that build, or by those around it. A link there
+  counts as the file that it leads to.
+- A file from before outputs followed inputs stays, but is never given out, and `--inputs` refuses it.
 - An input that changes during a build fails it, for all its waiters, with no retry.
 - A command that dies by a signal has failed. Only a killed call of this tool is replaced.
 - A build goes on, with a warning, if its inputs' folders can't be watched. README.md says which undone
   edits can then be missed, and which always can.
 - A failure isn't remembered: a caller that comes after it builds again.
 - During a build, touching an input, changing its mode or making a hard link to it counts as a change,
-  and so does an edit that's undone, or moving or replacing any folder or link on the way to it.
+  and so does an edit that's undone, or moving or replacing any folder or link on the way to it. For
+  an input that's only followed, all that counts is how the calls saw it, and how it is at the end.
 - An output that has a hard link is copied, with its mode and times, before it's given out.
 - A caller whose input gets new contents while it waits to become the builder fails without building.
 - A command has no input and no terminal, and all that it prints goes to the builder's standard error.
