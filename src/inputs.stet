@@ -14,13 +14,7 @@ pub data Contents { path: Text, digest: [u8; 32] }
 data Stamp { device: Int, inode: Int, changed: system.FileTime }
 
 // One input at one time. `links` and `passed` are those of its `links.Route`.
-pub data Sighting {
-  contents: Contents,
-  looks_like_program: Bool,  // It starts as a script or a binary does.
-  file: Stamp,
-  links: List<Stamp>,
-  passed: List<Text>,
-}
+pub data Sighting { contents: Contents, file: Stamp, links: List<Stamp>, passed: List<Text> }
 
 // Each folder on the way to the input, from the top down, with the name that's looked up in it.
 pub fn Sighting.lookups(self) -> List<(Text, Text)> {
@@ -100,20 +94,18 @@ fn look_at(given: Str) -> Sighting {
   route = links.route_to(given, real_path)
   file = file_details.open_regular_file(path)
   metadata = file_details.metadata_of(file)
-  var hash = sha256.Sha256.new(), head = List<u8>()
-  file.read_with(chunk => {
-    hash.add(chunk)
-    head.extend(chunk.first_items(4 - head.size))
-  })
-
-  contents = Contents { path: real_path, digest: hash.digest() }
   Sighting {
-    contents,
-    looks_like_program: head.starts_with("#!") or head.starts_with("\u{7f}ELF"),
+    contents: Contents { path: real_path, digest: digest_of(file) },
     file: stamp(metadata),
     links: route.links.map(link => stamp(link)),
     passed: route.passed,
   }
+}
+
+pub fn digest_of(file: io.File) -> [u8; 32] {
+  var hash = sha256.Sha256.new()
+  file.read_with(chunk => hash.add(chunk))
+  hash.digest()
 }
 
 fn stamp(metadata: unix.Metadata) -> Stamp {

@@ -2,7 +2,7 @@
 import file_details
 import io
 import system
-import server/scenarios { main_host, run_command, start_command, wait, write_file }
+import server/scenarios { main_host, read_file, run_command, start_command, wait, write_file }
 import ./scene { marks, received, with_tool }
 
 with scenarios
@@ -85,11 +85,17 @@ const earlier_keys: List<(Text, Text)> = [
   ("x/gen y/gen -- x/gen", "c23202b8985ed9d78391b4b6ac7906f491ccbe327998ae621dca423070ce1150"),
 ]
 
-test "a call that lists its program keeps its finished file" {
+test "a file that an older version finished stays, and isn't given out" {
   with_tool(() => {
     for program in ["x/gen", "y/gen", "other"] { script(program, "write:made") }
     point("gen", "other")
     (call, earlier_key) = each(earlier_keys)
-    expect run_command("a {call}").stdout == "/here/.build-once/done/{earlier_key}/a\n"
+    earlier_path = ".build-once/done/{earlier_key}/a"
+    write_file(earlier_path, "earlier")
+    answer = run_command("a {call}")
+    expect received(answer) == "made" and read_file(earlier_path) == "earlier"
+
+    // With another key, a call never shares a round with that version either.
+    expect not answer.stdout.contains(earlier_key)
   })
 }

@@ -5,7 +5,7 @@ import ./store { Store }
 with Fs, Disk, FileInfo, FileControl = FakeDisk.new()
 
 const a1: Key = "a1".repeat(32)
-const b1: Key = "b1".repeat(40)  // This is as long as one that says which input is the program.
+const b1: Key = "b1".repeat(40)  // Some of an older version's keys are this long.
 const b2: Key = "b2".repeat(32)
 
 const a_for_b = Wait { waiter: "a", wanted: "b" }
