@@ -4,6 +4,7 @@ import io
 import tasks
 import ./ancestry
 import ./command
+import ./editions { Edition }
 import ./inputs
 import ./lookout { Lookout }
 import ./recipe { Key }
@@ -15,22 +16,32 @@ import ./tail { Tail }
 // A command may print without end, and this much is plenty to show why it failed.
 const max_shared_bytes = 1 << 20
 
-const no_output = "the command didn't write a regular file at $BUILD_ONCE_OUT"
+const no_output = Problem { reason: "the command didn't write a regular file at $BUILD_ONCE_OUT" }
+
+data Problem { reason: Text }
+
+Problem is Shown {
+  fn text(self) -> Text { @reason }
+}
 
 // `turn` is the lock on the output's name.
 pub fn attempt(store: Store, request: Request, key: Key, turn: io.File) -> Outcome {
-  claim if result is :built { Store.publish(store, _, key, request.name) returned _ }
+  claim if result is :built(made) {
+    Store.publish(store, _, key, made.id, request.name, _) returned _
+  }
 
   var printed = Tail.new(max_shared_bytes)
-  problem: Text? = make(store, request, key, turn, edit printed) catch e { "{e}" }
-  reason = problem else return :built
-  :failed(Failure { reason, printed: printed.bytes() })
+  edition = make(store, request, key, turn, edit printed) catch e {
+    return :failed(Failure { reason: "{e}", printed: printed.bytes() })
+  }
+
+  :built(edition)
 }
 
-// Returns why the build failed, or none once the output is published.
-fn make(store: Store, request: Request, key: Key, turn: io.File, edit printed: Tail) -> Text? {
+// Returns the edition that it published.
+fn make(store: Store, request: Request, key: Key, turn: io.File, edit printed: Tail) -> Edition {
   // A draft is published only under the key of the inputs that were seen before its command ran,
-  claim before Store.publish(_, _, published, _) {
+  claim before Store.publish(key: published) {
     last inputs.survey(request.all_inputs()) returned seen
       and published == recipe.key(request, seen)
   }
@@ -45,7 +56,7 @@ fn make(store: Store, request: Request, key: Key, turn: io.File, edit printed: T
   }
 
   // only if that command succeeded and wrote a regular file, which no other name can change,
-  claim before Store.publish(_, draft, _, _) {
+  claim before Store.publish(_, draft, _, _, _, _) {
     last command.run(_, request, draft, _, _) returned none
       and last file_details.metadata(draft, false) returned some(found)
       and found.kind is :file
@@ -53,7 +64,7 @@ fn make(store: Store, request: Request, key: Key, turn: io.File, edit printed: T
   }
 
   // and only if those inputs were found unchanged after it.
-  claim before Store.publish(_, _, _, _) {
+  claim before Store.publish(_, _, _, _, _, _) {
     last inputs.survey returned seen
       and last inputs.first_changed(request.all_inputs(), seen) returned none
   }
@@ -67,7 +78,7 @@ fn make(store: Store, request: Request, key: Key, turn: io.File, edit printed: T
   }
 
   claim before Lookout.stop(_) { inputs.first_changed returned _ }
-  claim before Store.publish(_, _, _, _) {
+  claim before Store.publish(_, _, _, _, _, _) {
     every lookout.start(_, _, _) returned started {
       if started is not none { last Lookout.first_disturbed returned none }
     }
@@ -87,11 +98,16 @@ fn make(store: Store, request: Request, key: Key, turn: io.File, edit printed: T
       and ancestry.note_builder(store, request.name) returned _
   }
 
-  claim if succeeds and result is none { Store.publish(store, _, key, request.name) returned _ }
+  claim if succeeds {
+    Store.publish(store, _, key, result.id, request.name, _) returned _
+  }
 
   paths = request.all_inputs()
   before = inputs.survey(paths)
-  if recipe.key(request, before) != key { return "an input changed before the build" }
+  if recipe.key(request, before) != key {
+    fail Problem { reason: "an input changed before the build" }
+  }
+
   if not before.is_empty() { inputs.wait_for_tick() }
 
   draft = store.new_draft(request.name)
@@ -105,29 +121,28 @@ fn make(store: Store, request: Request, key: Key, turn: io.File, edit printed: T
   (_, disturbed) = tasks.all(
     () => {
       if command.run(store, request, draft, turn, edit printed) is some(reason) {
-        fail Failure { reason }
+        fail Problem { reason }
       }
 
-      if inputs.first_changed(paths, before) is some(input) {
-        fail Failure { reason: change_message(input) }
-      }
+      if inputs.first_changed(paths, before) is some(input) { fail changed(input) }
 
       if watch is some(started) { started.stop() }
     },
     () => (try watch).first_disturbed(),
-  ) catch Failure(failure) {
-    return failure.reason
-  }
+  )
 
-  if disturbed is some(input) { return change_message(input) }
+  if disturbed is some(input) { fail changed(input) }
 
   store.detach(draft, request.name)
-  made = file_details.metadata(draft, follow: false) else return no_output
-  if made.kind is not :file { return no_output }
-  if made.links > 1 { return "another process made a link to the output" }
+  made = file_details.metadata(draft, follow: false) else fail no_output
+  if made.kind is not :file { fail no_output }
+  if made.links > 1 {
+    fail Problem { reason: "another process made a link to the output" }
+  }
 
-  store.publish(draft, key, request.name)
-  none
+  editions.add(store, draft, key, request.name, before.map(seen => seen.contents))
 }
 
-fn change_message(input: Str) -> Text { "the input {input} changed during the build" }
+fn changed(input: Str) -> Problem {
+  Problem { reason: "the input {input} changed during the build" }
+}

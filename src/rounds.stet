@@ -9,6 +9,7 @@
 import bytes { Bytes }
 import io
 import ./circles { Wait }
+import ./editions { Edition }
 import ./recipe { Key }
 import ./store { LockedStore, Store, is_locked_alone, wait_for_lock }
 import ./waits
@@ -16,7 +17,7 @@ import ./waits
 // `printed` is what the command wrote to its standard output and standard error.
 pub data Failure { reason: Text, printed: List<u8> = [] }
 
-pub type Outcome = built | failed(Failure)
+pub type Outcome = built(Edition) | failed(Failure)
 Outcome is Bytes
 
 // A waiter reads the outcome that the builder wrote.

@@ -23,6 +23,10 @@ pub fn received(call: CommandResult) -> Text? {
   read_file(try call.stdout.strip_suffix("\n"))
 }
 
+pub fn path_of(call: CommandResult) -> Text {
+  call.stdout.strip_suffix("\n") else panic("the call printed no path")
+}
+
 // The marks that `mark:` steps have left, in order.
 pub fn marks() -> Text { read_file("marks") else "" }
 

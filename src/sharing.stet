@@ -2,17 +2,18 @@
 import ./build
 import ./circles { Wait }
 import ./command
+import ./editions
 import ./inputs
 import ./recipe { Key }
 import ./request { Name, Request }
 import ./rounds { Outcome, Round }
-import ./store { Store }
+import ./store { EditionId, Store }
 import ./waits
 
 // This caller found the output in its place, or put it there.
-spec fn saw_published(store: Store, key: Key, name: Name) -> Bool {
-  Store.has_finished(store, key, name) returned true
-    or Store.publish(store, _, key, name) returned _
+spec fn saw_published(store: Store, key: Key, id: EditionId, name: Name) -> Bool {
+  Store.has_finished(store, key, id, name) returned true
+    or Store.publish(store, _, key, id, name, _) returned _
 }
 
 spec fn is_on_record(round: Round, request: Request, parent: Text?) -> Bool {
@@ -33,15 +34,19 @@ pub fn obtain(store: Store, request: Request, parent: Text?) -> Path {
     any inputs.survey(paths) returned seen {
       own_key = recipe.key(request, seen)
       paths == request.all_inputs()
-        and identical(result, store.finished(own_key, request.name))
-        and (saw_published(store, own_key, request.name)
-          or any Round.wait(round) returned some(:built) { round.key == own_key })
+        and any Store.finished(_, _, id, _) returned _ {
+          identical(result, store.finished(own_key, id, request.name))
+            and (saw_published(store, own_key, id, request.name)
+              or any Round.wait(round) returned some(:built(told)) {
+                round.key == own_key and told.id == id
+              })
+        }
     }
   }
 
   // A builder only tells its round that a file is there if it saw that.
   claim before Round.end(round, _, outcome) {
-    if outcome is :built { saw_published(store, round.key, request.name) }
+    if outcome is :built(edition) { saw_published(store, round.key, edition.id, request.name) }
   }
 
   // A call from a build has its wait on record when it starts to wait for a builder, and for its
@@ -57,11 +62,11 @@ pub fn obtain(store: Store, request: Request, parent: Text?) -> Path {
 
   // It gets no path if its own build failed, or if it's told that another's did.
   claim if succeeds {
-    every build.attempt(_, _, _, _) returned own { own is :built }
+    every build.attempt(_, _, _, _) returned own { own is :built(_) }
   }
 
   claim if succeeds {
-    every Round.wait(_) returned told { told is none | some(:built) }
+    every Round.wait(_) returned told { told is none | some(:built(_)) }
   }
 
   // A waiter fails with the very error that it was told.
@@ -70,15 +75,17 @@ pub fn obtain(store: Store, request: Request, parent: Text?) -> Path {
   }
 
   key = recipe.key(request, inputs.survey(request.all_inputs()))
-  if not store.has_finished(key, request.name) {
-    round = rounds.join(store, key, parent.map(waiter => Wait { waiter, wanted: request.name }))
-    shared_outcome = round.wait()
-    if shared_outcome is some(:failed(failure)) { command.show(failure.printed) }
-    outcome = shared_outcome else lead(store, request, key, round)
-    if outcome is :failed(failure) { fail failure }
+  if editions.find(store, key, request.name) is some(edition) {
+    return store.finished(key, edition.id, request.name)
   }
 
-  store.finished(key, request.name)
+  round = rounds.join(store, key, parent.map(waiter => Wait { waiter, wanted: request.name }))
+  shared_outcome = round.wait()
+  if shared_outcome is some(:failed(failure)) { command.show(failure.printed) }
+  match shared_outcome else lead(store, request, key, round) {
+    :built(edition) => store.finished(key, edition.id, request.name)
+    :failed(failure) => fail failure
+  }
 }
 
 fn lead(store: Store, request: Request, key: Key, round: Round) -> Outcome {
@@ -93,11 +100,11 @@ fn lead(store: Store, request: Request, key: Key, round: Round) -> Outcome {
       }
   }
 
-  claim before Store.publish(_, _, published, name) {
+  claim before Store.publish(_, _, published, _, name, _) {
     published == key
       and name == request.name
       and after Store.lock_name(_, _) returned _ {
-        last Store.has_finished(store, key, name) returned false
+        last editions.find(store, key, name) returned none
       }
   }
 
@@ -114,8 +121,8 @@ fn lead(store: Store, request: Request, key: Key, round: Round) -> Outcome {
   turn = store.lock_name(request.name)
 
   // An earlier builder may have published it since this caller looked.
-  outcome: Outcome = if store.has_finished(key, request.name) {
-    :built
+  outcome: Outcome = if editions.find(store, key, request.name) is some(edition) {
+    :built(edition)
   } else {
     build.attempt(store, request, key, turn)
   }

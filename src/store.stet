@@ -1,6 +1,7 @@
 // The folder that callers share.
 //
-//   done/KEY/NAME         A finished output. It arrives by a rename, and is never replaced.
+//   done/KEY/ED/NAME      A finished output. It arrives by a rename, and is never replaced.
+//   done/KEY/ED.inputs    The record of what that edition was made from.
 //   work/NAME/ID/NAME     A draft, which a command is writing.
 //   work/NAME/builder     Says which process started that command.
 //   rounds/KEY            The file that callers wait on, and read the outcome from.
@@ -14,6 +15,7 @@
 import codec
 import file_details
 import io
+import sha256
 import system
 import ./recipe { Key, is_key }
 import ./request { Name }
@@ -124,19 +126,51 @@ pub fn LockedStore.wait_files(self, of_key: Key? = none) -> List<Path> {
 
 fn key_of_wait(file_name: Str) -> Key? {
   (key, some(id)) = file_name.cut('.') else return none
-  if is_key(key) and codec.from_hex(id)?.size == id_bytes { key } else { none }
+  if is_key(key) and is_id(id) { key } else { none }
 }
 
-pub fn Store.finished(self, key: Key, name: Name) -> Path { "{@root}/done/{key}/{name}" }
+// The number puts a key's editions in order. The fingerprint is that of the edition's record, so
+// even after a power cut has lost a file, its path isn't used for one with other inputs.
+pub data EditionId { number: Int, fingerprint: Text }
 
-pub fn Store.has_finished(self, key: Key, name: Name) -> Bool {
+pub fn edition_id(number: Int, record: [u8]) -> EditionId {
+  EditionId { number, fingerprint: codec.hex(sha256.sha256(record)[..id_bytes]) }
+}
+
+fn EditionId.file_name(self) -> Text { "{@number}-{@fingerprint}" }
+
+fn parse_edition_id(file_name: Str) -> EditionId? {
+  (digits, some(fingerprint)) = file_name.cut('-') else return none
+  id = EditionId { number: try Size.of(try digits.to_int()), fingerprint }
+  if is_id(fingerprint) and id.file_name() == file_name { id } else { none }
+}
+
+// The newest comes first. One whose builder was killed may have no file.
+pub fn Store.edition_ids(self, key: Key) -> List<EditionId> {
+  names = io.list_names("{@root}/done/{key}") catch io.Error { reason: :missing, .. } { return [] }
+  names.filter_map(name => parse_edition_id(name)).sorted_by(id => id.number).reversed()
+}
+
+fn Store.edition_folder(self, key: Key, id: EditionId) -> Path {
+  "{@root}/done/{key}/{id.file_name()}"
+}
+
+pub fn Store.record_file(self, key: Key, id: EditionId) -> Path {
+  "{@root}/done/{key}/{id.file_name()}.inputs"
+}
+
+pub fn Store.finished(self, key: Key, id: EditionId, name: Name) -> Path {
+  "{@edition_folder(key, id)}/{name}"
+}
+
+pub fn Store.has_finished(self, key: Key, id: EditionId, name: Name) -> Bool {
   claim if succeeds {
     last io.exists(path) returned found
-      and identical(path, @finished(key, name))
+      and identical(path, @finished(key, id, name))
       and result == found
   }
 
-  io.exists(@finished(key, name))
+  io.exists(@finished(key, id, name))
 }
 
 // Returns a path for a command to write to. It has never been used, so a process that survives from
@@ -180,18 +214,21 @@ pub fn Store.discard_drafts(self, name: Name) {
 }
 
 // The rename syncs the draft first, so not even a power cut leaves a part of it as finished.
-pub fn Store.publish(self, draft: Path, key: Key, name: Name) {
-  claim never uses files except [io.make_folders, io.rename]
-  claim before io.rename(from, to, is_durable) {
-    identical(from, draft) and identical(to, @finished(key, name)) and is_durable
+pub fn Store.publish(self, draft: Path, key: Key, id: EditionId, name: Name, record: [u8]) {
+  claim never uses files except [io.make_folders, io.save, io.rename_new]
+  claim before io.rename_new(from, to, is_durable) {
+    identical(from, draft) and identical(to, @finished(key, id, name)) and is_durable
   }
 
-  claim if succeeds { io.rename returned _ }
+  claim if succeeds { io.rename_new returned _ }
 
-  io.make_folders("{@root}/done/{key}")
-  io.rename(draft, @finished(key, name))
+  io.make_folders(@edition_folder(key, id))
+  io.save(@record_file(key, id), record)
+  io.rename_new(draft, @finished(key, id, name))
 }
 
 const id_bytes = 16
 
 fn unique_id() -> Text { codec.hex(Random.bytes(id_bytes)) }
+
+fn is_id(text: Str) -> Bool { codec.from_hex(text)?.size == id_bytes }

@@ -1,4 +1,5 @@
 import system { FakeDisk }
+import ./editions { Edition }
 import ./rounds
 import ./store { Store }
 
@@ -10,6 +11,8 @@ const b2: Key = "b2".repeat(32)
 
 const a_for_b = Wait { waiter: "a", wanted: "b" }
 const b_for_a = Wait { waiter: "b", wanted: "a" }
+
+const built: rounds.Outcome = :built(Edition { id: store.edition_id(1, "") })
 
 test "a wait counts until its caller is gone, and a refused one never does" {
   kept = Store.open("store").lock()
@@ -25,9 +28,9 @@ test "a wait counts until its caller is gone, and a refused one never does" {
 test "a wait stops counting when its own round ends, even if its caller hasn't woken" {
   kept = Store.open("store")
   _sleeper = rounds.join(kept, b1, a_for_b)
-  rounds.join(kept, b2).end(kept, :built)
+  rounds.join(kept, b2).end(kept, built)
   expect current(kept.lock()) == [a_for_b]
 
-  rounds.join(kept, b1).end(kept, :built)
+  rounds.join(kept, b1).end(kept, built)
   expect current(kept.lock()).is_empty()
 }

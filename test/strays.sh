@@ -45,7 +45,7 @@ answers > expected
 expect_text expected 'circular wait: b -> a -> b'
 
 # Some names are close to the tool's own, as a backup's or a file manager's are.
-key=$(basename "$(dirname .build-once/done/*/inner)")
+key=$(echo .build-once/done/*/*/inner | cut -d / -f 3)
 id=$(printf %032d 0)
 for kind in file unreadable locked pipe folder link_out link_to_nothing link_to_itself; do
   for folders in . done work rounds names waits 'work names'; do

@@ -1,0 +1,50 @@
+// An edition is one of the files that have been finished for a key. Each has a record of what it
+// was made from, which is saved first, so the file's own arrival is what makes it count.
+import bytes { Bytes }
+import file_details
+import io
+import ./inputs { Contents }
+import ./recipe { Key }
+import ./request { Name }
+import ./store { EditionId, Store, edition_id }
+
+pub data Record { name: Text, own: List<Contents> }
+Record is Bytes
+
+// A record is read as it was written.
+claim every record: Record { bytes.try_decode<Record>(bytes.encode(record)) == record }
+
+pub data Edition { id: EditionId }
+
+// Returns the newest edition that can be given out.
+pub fn find(store: Store, key: Key, name: Name) -> Edition? {
+  for id in store.edition_ids(key) {
+    if store.has_finished(key, id, name) and read_record(store, key, id) is not none {
+      return Edition { id }
+    }
+  }
+
+  none
+}
+
+// Makes `draft` the newest edition. The caller has to hold the lock on its name.
+pub fn add(store: Store, draft: Path, key: Key, name: Name, own: [Contents]) -> Edition {
+  record = bytes.encode(Record { name, own })
+  newest = store.edition_ids(key).first_where(id => store.has_finished(key, id, name))
+  id = edition_id((newest?.number else 0) + 1, record)
+  store.publish(draft, key, id, name, record)
+  Edition { id }
+}
+
+// Returns none if it's missing, or isn't the one that the edition was named for.
+fn read_record(store: Store, key: Key, id: EditionId) -> Record? {
+  file = file_details.open_regular_file(
+    store.record_file(key, id)
+  ) catch io.Error { reason: :missing, .. } {
+    return none
+  }
+
+  saved = file.read_all()
+  if edition_id(id.number, saved) != id { return none }
+  bytes.try_decode<Record>(saved)
+}
