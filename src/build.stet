@@ -12,6 +12,7 @@ import ./request { Request }
 import ./rounds { Failure, Outcome }
 import ./store { Store }
 import ./tail { Tail }
+import ./workshop { Workshop }
 
 // A command may print without end, and this much is plenty to show why it failed.
 const max_shared_bytes = 1 << 20
@@ -46,18 +47,18 @@ fn make(store: Store, request: Request, key: Key, turn: io.File, edit printed: T
       and published == recipe.key(request, seen)
   }
 
-  claim before command.run(_, _, _, _, _) { inputs.survey returned _ }
+  claim before command.run(_, _, _, _, _, _) { inputs.survey returned _ }
   claim before inputs.survey(_) { not command.run called }
 
   // with a tick of the clock in between, so that no edit can leave a stamp as it was,
-  claim before command.run(_, _, _, _, _) {
+  claim before command.run(_, _, _, _, _, _) {
     request.all_inputs().is_empty()
       or after inputs.survey(_) returned _ { inputs.wait_for_tick returned _ }
   }
 
   // only if that command succeeded and wrote a regular file, which no other name can change,
   claim before Store.publish(_, draft, _, _, _, _) {
-    last command.run(_, request, draft, _, _) returned none
+    last command.run(_, request, draft, _, _, _) returned none
       and last file_details.metadata(draft, false) returned some(found)
       and found.kind is :file
       and found.links <= 1
@@ -69,11 +70,11 @@ fn make(store: Store, request: Request, key: Key, turn: io.File, edit printed: T
       and last inputs.first_changed(request.all_inputs(), seen) returned none
   }
 
-  claim before command.run(_, _, _, _, _) { not inputs.first_changed called }
+  claim before command.run(_, _, _, _, _, _) { not inputs.first_changed called }
 
   // The way to them is watched from before the command until after that look, if it can be, and
   // nothing is published if it was disturbed.
-  claim before command.run(_, _, _, _, _) {
+  claim before command.run(_, _, _, _, _, _) {
     request.all_inputs().is_empty() or lookout.start(request.all_inputs(), _, _) returned _
   }
 
@@ -85,14 +86,14 @@ fn make(store: Store, request: Request, key: Key, turn: io.File, edit printed: T
   }
 
   // Those inputs are the listed ones, and the program that's run, if it's named by a path.
-  claim before command.run(_, ran, _, _, _) {
+  claim before command.run(_, ran, _, _, _, _) {
     last inputs.survey(surveyed) returned _
       and (every listed in ran.inputs { surveyed.has(listed) })
       and if ran.program.has('/') { surveyed.has(ran.program) }
   }
 
   // The command is lent the lock on the name, and its calls can find this build from the start.
-  claim before command.run(used, _, _, lent, _) {
+  claim before command.run(used, _, _, _, lent, _) {
     lent.handle == turn.handle
       and identical(used, store)
       and ancestry.note_builder(store, request.name) returned _
@@ -111,6 +112,7 @@ fn make(store: Store, request: Request, key: Key, turn: io.File, edit printed: T
   if not before.is_empty() { inputs.wait_for_tick() }
 
   draft = store.new_draft(request.name)
+  workshop = Workshop.open(store, request.name)
   ancestry.note_builder(store, request.name)
   watch = if before.is_empty() {
     none
@@ -120,7 +122,8 @@ fn make(store: Store, request: Request, key: Key, turn: io.File, edit printed: T
 
   (_, disturbed) = tasks.all(
     () => {
-      if command.run(store, request, draft, turn, edit printed) is some(reason) {
+      if command.run(store, request, draft, workshop.scratch(), turn, edit printed)
+          is some(reason) {
         fail Problem { reason }
       }
 

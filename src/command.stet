@@ -25,6 +25,7 @@ pub fn run(
   store: Store,
   request: Request,
   draft: Path,
+  scratch: Path,
   turn: io.File,
   edit printed: Tail,
 ) -> Text? {
@@ -32,11 +33,12 @@ pub fn run(
     last exec.run_streaming returned ran and ran.status is :exited(0)
   }
 
-  // It's the caller's own command that runs, and it's told to write to the draft.
+  // It's the caller's own command that runs, and it's told where to write.
   claim exec.run_streaming.calls.size <= 1
   claim before exec.run_streaming(command, options, _, _, _, _) {
     identical(command, exec.any_program(request.program, request.arguments))
       and is_set(options, "BUILD_ONCE_OUT", draft.display())
+      and is_set(options, "BUILD_ONCE_TMP", scratch.display())
   }
 
   // Any call that it makes is told which build it's part of, and where that build's store is.
@@ -66,6 +68,7 @@ pub fn run(
     first_extra_fd: lock_descriptor,
     env: [
       exec.Variable { name: "BUILD_ONCE_OUT", value: draft.display() },
+      exec.Variable { name: "BUILD_ONCE_TMP", value: scratch.display() },
       exec.Variable { name: "BUILD_ONCE_PARENT", value: request.name },
       exec.Variable { name: "BUILD_ONCE_PARENT_DIR", value: store.root.display() },
     ],

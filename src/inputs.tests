@@ -83,14 +83,14 @@ test "each of several inputs counts, before a build and during it" {
 test "whenever an input is edited, each output is kept under the contents that it came from" {
   with_tool(() => {
     call = "a in -- steps copy:in"
-    operation = each(1..=180)
+    operation = each(1..=260)
     (_, edited) = sim.pause_at_file_operation(
       operation,
       1m,
       () => run_command(call),
       _ => write_file("in", "new"),
     )
-    if operation == 180 { expect edited is none }  // So no operation was left out.
+    if operation == 260 { expect edited is none }  // So no operation was left out.
 
     for contents in ["old", "new"] {
       write_file("in", contents)

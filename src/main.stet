@@ -37,6 +37,7 @@ const usage = """
   Prints the path of the file NAME, once COMMAND has written it to $BUILD_ONCE_OUT.
   It is built again if the command or the contents of an INPUT differ.
   If COMMAND has a slash in it, the file that it names is an input too.
+  COMMAND gets an empty scratch folder in $BUILD_ONCE_TMP, which is removed afterward.
   Outputs are kept in $BUILD_ONCE_DIR, or else in ./.build-once.
   """
 

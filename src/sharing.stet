@@ -120,6 +120,9 @@ fn lead(store: Store, request: Request, key: Key, round: Round) -> Outcome {
   // Rounds with other keys may want this name too, and they take turns.
   turn = store.lock_name(request.name)
 
+  // A killed builder leaves its drafts and its scratch folder.
+  store.discard_drafts(request.name)
+
   // An earlier builder may have published it since this caller looked.
   outcome: Outcome = if editions.find(store, key, request.name) is some(edition) {
     :built(edition)

@@ -208,8 +208,23 @@ pub fn Store.names_with_drafts(self) -> List<Name> {
 
 // A draft that can't be removed only wastes space, which is no reason to fail a build.
 pub fn Store.discard_drafts(self, name: Name) {
-  io.remove_tree("{@root}/work/{name}", durable: false) catch e {
+  remove_by_force("{@root}/work/{name}") catch e {
     Log.line("build-once: can't remove a draft: {e}")
+  }
+}
+
+// A command may leave folders that are read-only, as when it unpacks an archive.
+fn remove_by_force(top: Path) {
+  io.remove_tree(top, durable: false) catch io.Error { reason: :denied, .. } {
+    var folders: List<Path> = [top]
+    while folders.pop() is some(folder) {
+      file_details.chmod(folder, 0o700)
+      for entry in io.list(folder) {
+        if entry.stat.kind is :folder { folders.push("{folder}/{entry.name}") }
+      }
+    }
+
+    io.remove_tree(top, durable: false)
   }
 }
 
