@@ -6,7 +6,7 @@ import io
 import ./inputs { Contents }
 import ./recipe { Key }
 import ./request { Name }
-import ./store { EditionId, Store, edition_id }
+import ./store { EditionId, Store, edition_id, place_of }
 
 pub data Record { name: Text, own: List<Contents> }
 Record is Bytes
@@ -34,6 +34,13 @@ pub fn add(store: Store, draft: Path, key: Key, name: Name, own: [Contents]) -> 
   id = edition_id((newest?.number else 0) + 1, record)
   store.publish(draft, key, id, name, record)
   Edition { id }
+}
+
+// Returns none unless `path` leads to a finished file. That may be in any store.
+pub fn record_of(path: Path) -> Record? {
+  place = try place_of(io.real_path(path))
+  record = try read_record(place.store, place.key, place.id)
+  if record.name == place.name and io.stat(path)?.kind == :file { record } else { none }
 }
 
 // Returns none if it's missing, or isn't the one that the edition was named for.

@@ -4,6 +4,8 @@ import settings
 import system
 import ./ancestry
 import ./build
+import ./editions
+import ./explain
 import ./links
 import ./request { Request }
 import ./rounds
@@ -33,12 +35,15 @@ claim never uses io.File.unlock except [rounds.Round.wait]
 
 const usage = """
   usage: build-once NAME [INPUT...] -- COMMAND [ARGUMENT...]
+         build-once --inputs PATH
 
   Prints the path of the file NAME, once COMMAND has written it to $BUILD_ONCE_OUT.
   It is built again if the command or the contents of an INPUT differ.
   If COMMAND has a slash in it, the file that it names is an input too.
   COMMAND gets an empty scratch folder in $BUILD_ONCE_TMP, which is removed afterward.
   Outputs are kept in $BUILD_ONCE_DIR, or else in ./.build-once.
+
+  --inputs lists the inputs of the finished file at PATH, each as "same" or "changed".
   """
 
 table Exit     | code: u8 {
@@ -96,6 +101,23 @@ fn answer(wanted: Request) {
   io.write_stdout(system.raw_name_bytes("{path.display()}\n"))
 }
 
+fn show_inputs(given: Str) -> u8 {
+  // It never builds, waits for a lock or writes a file.
+  claim never uses files except [files.read]
+  claim never uses programs
+  claim never uses io.File.lock
+
+  found = editions.record_of(system.any_path(given)) catch e { return report(:trouble, "{e}") }
+  record =
+    found else return report(:trouble, "{given} isn't a finished file whose inputs are known")
+  io.write_stdout(explain.lines(record)) catch e { return report(:trouble, "{e}") }
+  0
+}
+
+spec fn asks_for_inputs() -> Bool {
+  any Env.args() returned args { args.map(word => "{word}") is ["--inputs", _] }
+}
+
 spec fn line_of(path: Path) -> [u8] { system.raw_name_bytes("{path.display()}\n") }
 
 fn main() -> u8 {
@@ -110,19 +132,25 @@ fn main() -> u8 {
   claim if result == 0 {
     (any sharing.obtain(_, _, _) returned path { io.printed() == line_of(path) })
       or any Env.args() returned args { args.map(word => "{word}") is ["--help" | "-h"] }
+      or asks_for_inputs()
   }
 
   // No other path is printed, even by a call that fails.
   claim never uses Stdout except [io.write_stdout, Console.print]
   claim before Console.print(text) { text == usage }
   claim before io.write_stdout(line) {
-    any sharing.obtain(_, _, _) returned path { line == line_of(path) }
+    asks_for_inputs() or any sharing.obtain(_, _, _) returned path { line == line_of(path) }
   }
 
   words = Env.args().map(word => "{word}")
   if words is ["--help" | "-h"] {
     Console.print(usage)
     return 0
+  }
+
+  if words is ["--inputs", ..] {
+    [_, path] = words else return report(:trouble, "--inputs takes one path (see --help)")
+    return show_inputs(path)
   }
 
   wanted = request.parse(words) catch mistake {

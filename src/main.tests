@@ -10,7 +10,9 @@ test "a wrong command line exits with 2" {
       stderr: "build-once: a command is needed, after -- (see --help)\n",
     }
 
-    expect run_command("--help").stdout.starts_with("usage: build-once NAME")
+    help = run_command("--help").stdout
+    expect help.starts_with("usage: build-once NAME")
+    expect help.contains("--inputs PATH") and help.contains("$BUILD_ONCE_TMP")
   })
 }
 

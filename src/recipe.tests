@@ -94,6 +94,7 @@ test "a file that an older version finished stays, and isn't given out" {
     write_file(earlier_path, "earlier")
     answer = run_command("a {call}")
     expect received(answer) == "made" and read_file(earlier_path) == "earlier"
+    expect run_command("--inputs {earlier_path}").exit_code == 2
 
     // With another key, a call never shares a round with that version either.
     expect not answer.stdout.contains(earlier_key)

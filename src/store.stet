@@ -163,6 +163,18 @@ pub fn Store.finished(self, key: Key, id: EditionId, name: Name) -> Path {
   "{@edition_folder(key, id)}/{name}"
 }
 
+// What the path of a finished file says.
+pub data Place { store: Store, key: Key, id: EditionId, name: Text }
+
+pub fn place_of(real_path: Str) -> Place? {
+  (edition_folder, some(name)) = real_path.cut_last('/') else return none
+  (key_folder, some(edition)) = edition_folder.cut_last('/') else return none
+  (section, some(key)) = key_folder.cut_last('/') else return none
+  root = system.any_path(try section.strip_suffix("/done"))
+  if not is_key(key) { return none }
+  Place { store: Store { root }, key, id: try parse_edition_id(edition), name }
+}
+
 pub fn Store.has_finished(self, key: Key, id: EditionId, name: Name) -> Bool {
   claim if succeeds {
     last io.exists(path) returned found

@@ -22,6 +22,12 @@ expect_text() { grep -qF -- "$2" "$1" || fail "expected '$2' in $1, but got: $(c
 # expect_same ACTUAL EXPECTED
 expect_same() { [ "$1" = "$2" ] || fail "expected '$2', but got '$1'"; }
 
+# expect_inputs PATH LINES: what --inputs prints, on one line and without this folder's path.
+expect_inputs() {
+  expect_exit 0 build-once --inputs "$1"
+  expect_same "$(echo $(LC_ALL=C sed "s| $(pwd -P)/| |" out err))" "$2"
+}
+
 # wait_for TEST...: waits up to a minute for the test to pass.
 wait_for() {
   for _ in $(seq 1200); do

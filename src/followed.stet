@@ -1,0 +1,31 @@
+// The inputs that an output follows, and whether they're still the same.
+import file_details
+import io
+import system
+import ./inputs { Contents }
+
+// An input as one call saw it. `given` is the path that the call gave, and `way` is that path made
+// absolute, with its links left in.
+pub data Followed { given: Text, way: Text, contents: Contents }
+
+// Compares inputs with the files as they are now. It reads each file only once, however many
+// editions or ways it's asked about, so a later comparison needs a new one.
+pub type Checker { digests: Map<Text, [u8; 32]> }
+
+pub fn Checker.new() -> Checker { Checker { digests: Map() } }
+
+// An input that's missing or unreadable isn't the same.
+pub fn Checker.is_same(edit self, input: Followed) -> Bool {
+  real_path = io.real_path(system.any_path(input.way)) catch _ { return false }
+  if real_path != input.contents.path { return false }
+
+  if not @digests.has(real_path) {
+    @digests[real_path] = read_digest(real_path) catch _ { return false }
+  }
+
+  @digests.get(real_path) == input.contents.digest
+}
+
+fn read_digest(real_path: Str) -> [u8; 32] {
+  inputs.digest_of(file_details.open_regular_file(system.any_path(real_path)))
+}
