@@ -5,6 +5,7 @@ import tasks
 import ./ancestry
 import ./command
 import ./editions { Edition }
+import ./followed { Checker }
 import ./inputs
 import ./lookout { Lookout }
 import ./recipe { Key }
@@ -136,6 +137,10 @@ fn make(store: Store, request: Request, key: Key, turn: io.File, edit printed: T
 
   if disturbed is some(input) { fail changed(input) }
 
+  followed = workshop.gather()
+  var checker = Checker.new()
+  if checker.first_changed(followed) is some(input) { fail changed(input.given) }
+
   store.detach(draft, request.name)
   made = file_details.metadata(draft, follow: false) else fail no_output
   if made.kind is not :file { fail no_output }
@@ -143,7 +148,7 @@ fn make(store: Store, request: Request, key: Key, turn: io.File, edit printed: T
     fail Problem { reason: "another process made a link to the output" }
   }
 
-  editions.add(store, draft, key, request.name, before.map(seen => seen.contents))
+  editions.add(store, draft, key, request.name, before.map(seen => seen.contents), followed)
 }
 
 fn changed(input: Str) -> Problem {

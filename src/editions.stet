@@ -3,24 +3,28 @@
 import bytes { Bytes }
 import file_details
 import io
+import ./followed { Checker, Followed }
 import ./inputs { Contents }
 import ./recipe { Key }
 import ./request { Name }
 import ./store { EditionId, Store, edition_id, place_of }
 
-pub data Record { name: Text, own: List<Contents> }
+pub data Record { name: Text, own: List<Contents>, followed: List<Followed> = [] }
 Record is Bytes
 
 // A record is read as it was written.
 claim every record: Record { bytes.try_decode<Record>(bytes.encode(record)) == record }
 
-pub data Edition { id: EditionId }
+pub data Edition { id: EditionId, followed: List<Followed> = [] }
 
-// Returns the newest edition that can be given out.
+// Returns the newest edition whose followed inputs are all the same.
 pub fn find(store: Store, key: Key, name: Name) -> Edition? {
+  var checker = Checker.new()
   for id in store.edition_ids(key) {
-    if store.has_finished(key, id, name) and read_record(store, key, id) is not none {
-      return Edition { id }
+    if not store.has_finished(key, id, name) { continue }
+    record = read_record(store, key, id) else continue
+    if checker.first_changed(record.followed) is none {
+      return Edition { id, followed: record.followed }
     }
   }
 
@@ -28,12 +32,19 @@ pub fn find(store: Store, key: Key, name: Name) -> Edition? {
 }
 
 // Makes `draft` the newest edition. The caller has to hold the lock on its name.
-pub fn add(store: Store, draft: Path, key: Key, name: Name, own: [Contents]) -> Edition {
-  record = bytes.encode(Record { name, own })
+pub fn add(
+  store: Store,
+  draft: Path,
+  key: Key,
+  name: Name,
+  own: [Contents],
+  followed: [Followed],
+) -> Edition {
+  record = bytes.encode(Record { name, own, followed })
   newest = store.edition_ids(key).first_where(id => store.has_finished(key, id, name))
   id = edition_id((newest?.number else 0) + 1, record)
   store.publish(draft, key, id, name, record)
-  Edition { id }
+  Edition { id, followed }
 }
 
 // Returns none unless `path` leads to a finished file. That may be in any store.

@@ -7,7 +7,7 @@ import ./followed { Checker, Followed }
 pub fn lines(record: Record) -> List<u8> {
   own = record.own.map(contents => Followed { given: contents.path, way: contents.path, contents })
   var checker = Checker.new(), paths = Set<List<u8>>(), changed = Set<List<u8>>()
-  for input in own {
+  for input in own + record.followed {
     path = system.raw_name_bytes(input.contents.path)
     paths.add(path)
     if not checker.is_same(input) { changed.add(path) }

@@ -2,11 +2,30 @@
 import file_details
 import io
 import system
-import ./inputs { Contents }
+import ./inputs { Contents, Sighting }
 
 // An input as one call saw it. `given` is the path that the call gave, and `way` is that path made
 // absolute, with its links left in.
 pub data Followed { given: Text, way: Text, contents: Contents }
+
+// `seen` is this call's survey of `paths`.
+pub fn as_seen(paths: [Text], seen: [Sighting]) -> List<Followed> {
+  require paths.size == seen.size
+
+  List.filled_by(paths.size, i => Followed {
+    given: paths[i],
+    way: absolute(paths[i]),
+    contents: seen[i].contents,
+  })
+}
+
+// Returns a path that leads the same way for any process.
+fn absolute(given: Str) -> Text {
+  below_here =
+    given.strip_prefix("/proc/self/cwd/") else given.strip_prefix("/proc/thread-self/cwd/")
+  if given.starts_with("/") and below_here is none { return given }
+  "{io.real_path(".")}/{below_here else given}"
+}
 
 // Compares inputs with the files as they are now. It reads each file only once, however many
 // editions or ways it's asked about, so a later comparison needs a new one.
@@ -24,6 +43,14 @@ pub fn Checker.is_same(edit self, input: Followed) -> Bool {
   }
 
   @digests.get(real_path) == input.contents.digest
+}
+
+pub fn Checker.first_changed(edit self, inputs: [Followed]) -> Followed? {
+  for input in inputs {
+    if not @is_same(input) { return input }
+  }
+
+  none
 }
 
 fn read_digest(real_path: Str) -> [u8; 32] {

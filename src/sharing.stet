@@ -2,13 +2,15 @@
 import ./build
 import ./circles { Wait }
 import ./command
-import ./editions
+import ./editions { Edition }
+import ./followed
 import ./inputs
 import ./recipe { Key }
 import ./request { Name, Request }
 import ./rounds { Outcome, Round }
 import ./store { EditionId, Store }
 import ./waits
+import ./workshop { Workshop }
 
 // This caller found the output in its place, or put it there.
 spec fn saw_published(store: Store, key: Key, id: EditionId, name: Name) -> Bool {
@@ -74,16 +76,25 @@ pub fn obtain(store: Store, request: Request, parent: Text?) -> Path {
     if told is some(:failed(failure)) { fails rounds.Failure(own) and own == failure }
   }
 
-  key = recipe.key(request, inputs.survey(request.all_inputs()))
-  if editions.find(store, key, request.name) is some(edition) {
-    return store.finished(key, edition.id, request.name)
-  }
+  workshop = if parent is some(name) { Workshop.current(store, name) } else { none }
+  paths = request.all_inputs()
+  seen = inputs.survey(paths)
+  if workshop is some(outer) { outer.report(followed.as_seen(paths, seen)) }
+
+  key = recipe.key(request, seen)
+  edition = share(store, request, key, parent)
+  if workshop is some(outer) { outer.report(edition.followed) }
+  store.finished(key, edition.id, request.name)
+}
+
+fn share(store: Store, request: Request, key: Key, parent: Text?) -> Edition {
+  if editions.find(store, key, request.name) is some(edition) { return edition }
 
   round = rounds.join(store, key, parent.map(waiter => Wait { waiter, wanted: request.name }))
   shared_outcome = round.wait()
   if shared_outcome is some(:failed(failure)) { command.show(failure.printed) }
   match shared_outcome else lead(store, request, key, round) {
-    :built(edition) => store.finished(key, edition.id, request.name)
+    :built(edition) => edition
     :failed(failure) => fail failure
   }
 }

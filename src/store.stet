@@ -4,6 +4,7 @@
 //   done/KEY/ED.inputs    The record of what that edition was made from.
 //   work/NAME/ID/NAME     A draft, which a command is writing.
 //   work/NAME/builder     Says which process started that command.
+//   work/NAME/workshop    Says which ID's folder that command shares with its calls.
 //   rounds/KEY            The file that callers wait on, and read the outcome from.
 //   names/NAME            Locked by whoever is building that name.
 //   waits/KEY.ID          Says that a build is waiting in the round for KEY.
@@ -189,9 +190,11 @@ pub fn Store.has_finished(self, key: Key, id: EditionId, name: Name) -> Bool {
 // an earlier build can't write there.
 pub fn Store.new_draft(self, name: Name) -> Path { "{@new_work_folder(name)}/{name}" }
 
+pub fn Store.work_folder(self, name: Str, id: Str) -> Path { "{@root}/work/{name}/{id}" }
+
 // It's discarded with the drafts.
 pub fn Store.new_work_folder(self, name: Name) -> Path {
-  folder: Path = "{@root}/work/{name}/{unique_id()}"
+  folder = @work_folder(name, unique_id())
   io.make_folders(folder, durable: false)
   folder
 }
@@ -208,6 +211,8 @@ pub fn Store.detach(self, draft: Path, name: Name) {
 }
 
 pub fn Store.builder_note(self, name: Str) -> Path { "{@root}/work/{name}/builder" }
+
+pub fn Store.workshop_note(self, name: Str) -> Path { "{@root}/work/{name}/workshop" }
 
 // A builder makes its name's lock before its folder.
 pub fn Store.names_with_drafts(self) -> List<Name> {
@@ -256,6 +261,6 @@ pub fn Store.publish(self, draft: Path, key: Key, id: EditionId, name: Name, rec
 
 const id_bytes = 16
 
-fn unique_id() -> Text { codec.hex(Random.bytes(id_bytes)) }
+pub fn unique_id() -> Text { codec.hex(Random.bytes(id_bytes)) }
 
-fn is_id(text: Str) -> Bool { codec.from_hex(text)?.size == id_bytes }
+pub fn is_id(text: Str) -> Bool { codec.from_hex(text)?.size == id_bytes }

@@ -20,6 +20,19 @@ mkfifo piped
 expect_inputs "$path" "changed B same b same gen changed gone changed piped same $stray same é"
 expect_inputs "$(build-once o -- sh -c "$write")" ''
 
+new_project followed
+echo v > version
+path=$(build-once bundle version bundle.sh -- sh bundle.sh)
+echo 2 > schema
+expect_inputs "$path" 'same bundle.sh changed schema same version'
+
+# One way to a file that's no longer the same is enough.
+ln -s schema link
+path=$(build-once o schema -- sh -c 'sh site.sh; build-once client link -- sh client.sh > /dev/null')
+expect_inputs "$path" 'same schema'
+ln -sf version link
+expect_inputs "$path" 'changed schema'
+
 # It works for any store and any spelling, makes nothing, and takes no lock.
 new_case anywhere
 touch in

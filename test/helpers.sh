@@ -40,6 +40,18 @@ wait_for() {
 # new_case NAME: moves to an empty folder.
 new_case() { mkdir "$top/$1"; cd "$top/$1"; }
 
+# new_project NAME: a new case, where site asks for bundle, which asks for client, which lists schema.
+new_project() {
+  new_case "$1"
+  echo 1 > schema
+  echo 'cat schema > "$BUILD_ONCE_OUT"' > client.sh
+  echo 'echo ran >> runs; c=$(build-once client schema -- sh client.sh) && cp "$c" "$BUILD_ONCE_OUT"' > bundle.sh
+  echo 'b=$(build-once bundle -- sh bundle.sh) && cp "$b" "$BUILD_ONCE_OUT"' > site.sh
+}
+
+# made NAME: the contents of the output that NAME.sh builds.
+made() { cat "$(build-once "$1" -- sh "$1.sh")"; }
+
 # A line for a build's script. It waits for the file go, so that the test decides when it goes on.
 gate='for _ in $(seq 1200); do [ -e go ] && break; sleep 0.05; done'
 
