@@ -13,7 +13,7 @@ import ./request { Request }
 import ./rounds { Failure, Outcome }
 import ./store { Store }
 import ./tail { Tail }
-import ./workshop { Workshop }
+import ./workshop { Report, Workshop }
 
 // A command may print without end, and this much is plenty to show why it failed.
 const max_shared_bytes = 1 << 20
@@ -32,16 +32,23 @@ pub fn attempt(store: Store, request: Request, key: Key, turn: io.File) -> Outco
     Store.publish(store, _, key, made.id, request.name, _) returned _
   }
 
-  var printed = Tail.new(max_shared_bytes)
-  edition = make(store, request, key, turn, edit printed) catch e {
-    return :failed(Failure { reason: "{e}", printed: printed.bytes() })
+  var printed = Tail.new(max_shared_bytes), reported = Report {}
+  edition = make(store, request, key, turn, edit printed, edit reported) catch e {
+    return :failed(Failure { reason: "{e}", printed: printed.bytes(), reported })
   }
 
   :built(edition)
 }
 
 // Returns the edition that it published.
-fn make(store: Store, request: Request, key: Key, turn: io.File, edit printed: Tail) -> Edition {
+fn make(
+  store: Store,
+  request: Request,
+  key: Key,
+  turn: io.File,
+  edit printed: Tail,
+  edit reported: Report,
+) -> Edition {
   // A draft is published only under the key of the inputs that were seen before its command ran,
   claim before Store.publish(key: published) {
     last inputs.survey(request.all_inputs()) returned seen
@@ -123,10 +130,9 @@ fn make(store: Store, request: Request, key: Key, turn: io.File, edit printed: T
 
   (_, disturbed) = tasks.all(
     () => {
-      if command.run(store, request, draft, workshop.scratch(), turn, edit printed)
-          is some(reason) {
-        fail Problem { reason }
-      }
+      problem = command.run(store, request, draft, workshop.scratch(), turn, edit printed)
+      reported = workshop.gather()
+      if problem is some(reason) { fail Problem { reason } }
 
       if inputs.first_changed(paths, before) is some(input) { fail changed(input) }
 
@@ -137,9 +143,8 @@ fn make(store: Store, request: Request, key: Key, turn: io.File, edit printed: T
 
   if disturbed is some(input) { fail changed(input) }
 
-  followed = workshop.gather()
   var checker = Checker.new()
-  if checker.first_changed(followed) is some(input) { fail changed(input.given) }
+  if checker.first_changed(reported.inputs) is some(input) { fail changed(input.given) }
 
   store.detach(draft, request.name)
   made = file_details.metadata(draft, follow: false) else fail no_output
@@ -148,7 +153,11 @@ fn make(store: Store, request: Request, key: Key, turn: io.File, edit printed: T
     fail Problem { reason: "another process made a link to the output" }
   }
 
-  editions.add(store, draft, key, request.name, before.map(seen => seen.contents), followed)
+  if not reported.is_complete {
+    fail Problem { reason: "can't read which inputs its calls had" }
+  }
+
+  editions.add(store, draft, key, request.name, before.map(seen => seen.contents), reported.inputs)
 }
 
 fn changed(input: Str) -> Problem {

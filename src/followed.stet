@@ -5,8 +5,8 @@ import system
 import ./inputs { Contents, Sighting }
 
 // An input as one call saw it. `given` is the path that the call gave, and `way` is that path made
-// absolute, with its links left in.
-pub data Followed { given: Text, way: Text, contents: Contents }
+// absolute, with its links left in. If the call saw it change, no version is the one that it saw.
+pub data Followed { given: Text, way: Text, contents: Contents, was_seen_to_change: Bool = false }
 
 // `seen` is this call's survey of `paths`.
 pub fn as_seen(paths: [Text], seen: [Sighting]) -> List<Followed> {
@@ -35,6 +35,8 @@ pub fn Checker.new() -> Checker { Checker { digests: Map() } }
 
 // An input that's missing or unreadable isn't the same.
 pub fn Checker.is_same(edit self, input: Followed) -> Bool {
+  if input.was_seen_to_change { return false }
+
   real_path = io.real_path(system.any_path(input.way)) catch _ { return false }
   if real_path != input.contents.path { return false }
 
@@ -51,6 +53,16 @@ pub fn Checker.first_changed(edit self, inputs: [Followed]) -> Followed? {
   }
 
   none
+}
+
+// Looks at this call's inputs again, and returns those that have changed, marked as such.
+pub fn changes_to(own: [Followed]) -> List<Followed> {
+  var checker = Checker.new(), found = List<Followed>()
+  for input in own {
+    if not checker.is_same(input) { found.push(Followed { ..input, was_seen_to_change: true }) }
+  }
+
+  found
 }
 
 fn read_digest(real_path: Str) -> [u8; 32] {

@@ -13,9 +13,11 @@ import ./editions { Edition }
 import ./recipe { Key }
 import ./store { LockedStore, Store, is_locked_alone, wait_for_lock }
 import ./waits
+import ./workshop { Report }
 
-// `printed` is what the command wrote to its standard output and standard error.
-pub data Failure { reason: Text, printed: List<u8> = [] }
+// `printed` is what the command wrote to its standard output and standard error. A build that
+// carries on after this failure depends on what the command's calls `reported`.
+pub data Failure { reason: Text, printed: List<u8> = [], reported: Report = Report {} }
 
 pub type Outcome = built(Edition) | failed(Failure)
 Outcome is Bytes

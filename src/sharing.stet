@@ -10,7 +10,7 @@ import ./request { Name, Request }
 import ./rounds { Outcome, Round }
 import ./store { EditionId, Store }
 import ./waits
-import ./workshop { Workshop }
+import ./workshop { Report, Workshop }
 
 // This caller found the output in its place, or put it there.
 spec fn saw_published(store: Store, key: Key, id: EditionId, name: Name) -> Bool {
@@ -79,12 +79,24 @@ pub fn obtain(store: Store, request: Request, parent: Text?) -> Path {
   workshop = if parent is some(name) { Workshop.current(store, name) } else { none }
   paths = request.all_inputs()
   seen = inputs.survey(paths)
-  if workshop is some(outer) { outer.report(followed.as_seen(paths, seen)) }
-
   key = recipe.key(request, seen)
-  edition = share(store, request, key, parent)
-  if workshop is some(outer) { outer.report(edition.followed) }
+  own = if workshop is none { [] } else { followed.as_seen(paths, seen) }
+  pass_on(workshop, Report { inputs: own })
+
+  edition = share(store, request, key, parent) catch rounds.Failure(failure) {
+    pass_on(workshop, failure.reported)
+
+    // The failure may come from an edit, which could be undone before the outer build ends.
+    pass_on(workshop, Report { inputs: followed.changes_to(own) })
+    fail failure
+  }
+
+  pass_on(workshop, Report { inputs: edition.followed })
   store.finished(key, edition.id, request.name)
+}
+
+fn pass_on(workshop: Workshop?, report: Report) {
+  if workshop is some(outer) { outer.report(report) }
 }
 
 fn share(store: Store, request: Request, key: Key, parent: Text?) -> Edition {

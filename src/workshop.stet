@@ -13,8 +13,9 @@ import ./store { Store, is_id, unique_id }
 
 pub type Workshop { folder: Path }
 
-data Report { inputs: List<Followed> }
-Report is Bytes
+// Some inputs to follow. It's incomplete if there were others, whose report couldn't be read.
+pub data Report { inputs: List<Followed> = [], is_complete: Bool = true }
+pub Report is Bytes
 
 pub fn Workshop.open(store: Store, name: Name) -> Workshop {
   id = unique_id()
@@ -37,25 +38,30 @@ pub fn Workshop.scratch(self) -> Path { "{@folder}/tmp" }
 
 fn Workshop.reports(self) -> Path { "{@folder}/reports" }
 
-pub fn Workshop.report(self, inputs: [Followed]) {
-  if inputs.is_empty() { return }
+pub fn Workshop.report(self, report: Report) {
+  if report.inputs.is_empty() and report.is_complete { return }
 
   // If the folder is gone then so is the build, and nothing will be made from this call's answer.
   path: Path = "{@reports()}/{unique_id()}"
-  report = bytes.encode(Report { inputs })
-  io.save(path, report, durable: false) catch io.Error { reason: :missing, .. } {}
+  io.save(path, bytes.encode(report), durable: false) catch io.Error { reason: :missing, .. } {}
 }
 
 // Returns all that the calls have reported. If two saw an input differently, it has both.
-pub fn Workshop.gather(self) -> List<Followed> {
-  var found = Set<Followed>()
-  for name in io.list_names(@reports()) {
+pub fn Workshop.gather(self) -> Report {
+  names = io.list_names(@reports()) catch _ { return Report { is_complete: false } }
+  var found = Set<Followed>(), is_complete = true
+  for name in names {
     if not is_id(name) { continue }  // A call was killed while it saved this.
 
-    file = io.open("{@reports()}/{name}")
-    report = bytes.try_decode<Report>(file.read_all()) else fail file.error(:invalid)
+    report = @read_report(name) else Report { is_complete: false }
     found.extend(report.inputs)
+    is_complete = is_complete and report.is_complete
   }
 
-  found.keys().sorted_by(input => (input.way[..], input.given[..]))
+  Report { inputs: found.keys().sorted_by(input => (input.way[..], input.given[..])), is_complete }
+}
+
+fn Workshop.read_report(self, name: Str) -> Report? {
+  saved = io.read("{@reports()}/{name}") catch _ { return none }
+  bytes.try_decode<Report>(saved)
 }

@@ -80,3 +80,27 @@ wait_for callers_in_rounds 20
 touch go
 wait
 expect_same "$(cat "$one") $(cat "$(sort -u ./*.out)") $(sort -u ./*.code) $(wc -l < runs)" '1 2 0 2'
+
+# A build that carries on after a failure follows its inputs, even from below the build that failed.
+for inner in 'client schema -- sh client.sh' 'site -- sh site.sh'; do
+  new_project "stub_${inner%% *}"
+  echo 'grep good schema > "$BUILD_ONCE_OUT"' > client.sh
+  echo "if c=\$(build-once $inner); then cat \$c; else echo stub; fi > \$BUILD_ONCE_OUT" > lenient.sh
+  expect_same "$(made lenient)" stub
+  echo good > schema
+  expect_same "$(made lenient)" good
+
+  # An edit that a call failed for isn't forgotten when it's undone.
+  echo 'echo 2 | tee schema > "$BUILD_ONCE_OUT"' > client.sh
+  echo 3 > schema
+  expect_exit 1 build-once lenient -- sh -c 'sh lenient.sh; echo 3 > schema'
+  expect_text err 'lenient failed: the input schema changed during the build'
+done
+
+# If the reports are lost, no build that needed them is finished.
+new_project lost
+for damage in 'rm -r "$0"' 'truncate -s 9 "$0"/*'; do
+  echo "sh bundle.sh; sh -c '$damage' \$BUILD_ONCE_TMP/../reports" > careless.sh
+  expect_exit 1 build-once outer -- sh -c 'build-once inner -- sh careless.sh; echo > "$BUILD_ONCE_OUT"'
+  for name in inner outer; do expect_text err "$name failed: can't read which inputs its calls had"; done
+done
