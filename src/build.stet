@@ -8,9 +8,9 @@ import ./editions { Edition }
 import ./followed { Checker }
 import ./inputs
 import ./lookout { Lookout }
-import ./recipe { Key }
+import ./recipe
 import ./request { Request }
-import ./rounds { Failure, Outcome }
+import ./rounds { Failure, Outcome, Round }
 import ./store { Store }
 import ./tail { Tail }
 import ./workshop { Report, Workshop }
@@ -27,13 +27,13 @@ Problem is Shown {
 }
 
 // `turn` is the lock on the output's name.
-pub fn attempt(store: Store, request: Request, key: Key, turn: io.File) -> Outcome {
+pub fn attempt(store: Store, request: Request, round: Round, turn: io.File) -> Outcome {
   claim if result is :built(made) {
-    Store.publish(store, _, key, made.id, request.name, _) returned _
+    Store.publish(store, _, round.key, made.id, request.name, _) returned _
   }
 
   var printed = Tail.new(max_shared_bytes), reported = Report {}
-  edition = make(store, request, key, turn, edit printed, edit reported) catch e {
+  edition = make(store, request, round, turn, edit printed, edit reported) catch e {
     return :failed(Failure { reason: "{e}", printed: printed.bytes(), reported })
   }
 
@@ -44,7 +44,7 @@ pub fn attempt(store: Store, request: Request, key: Key, turn: io.File) -> Outco
 fn make(
   store: Store,
   request: Request,
-  key: Key,
+  round: Round,
   turn: io.File,
   edit printed: Tail,
   edit reported: Report,
@@ -108,12 +108,12 @@ fn make(
   }
 
   claim if succeeds {
-    Store.publish(store, _, key, result.id, request.name, _) returned _
+    Store.publish(store, _, round.key, result.id, request.name, _) returned _
   }
 
   paths = request.all_inputs()
   before = inputs.survey(paths)
-  if recipe.key(request, before) != key {
+  if recipe.key(request, before) != round.key {
     fail Problem { reason: "an input changed before the build" }
   }
 
@@ -143,6 +143,7 @@ fn make(
 
   if disturbed is some(input) { fail changed(input) }
 
+  round.seal()
   var checker = Checker.new()
   if checker.first_changed(reported.inputs) is some(input) { fail changed(input.given) }
 
@@ -157,7 +158,14 @@ fn make(
     fail Problem { reason: "can't read which inputs its calls had" }
   }
 
-  editions.add(store, draft, key, request.name, before.map(seen => seen.contents), reported.inputs)
+  editions.add(
+    store,
+    draft,
+    round.key,
+    request.name,
+    before.map(seen => seen.contents),
+    reported.inputs,
+  )
 }
 
 fn changed(input: Str) -> Problem {

@@ -6,6 +6,10 @@
 //
 // The builder writes the outcome and removes the file's name. Its waiters still have the file open,
 // so they read that outcome however late they wake, while later callers start a new round.
+//
+// Followed inputs aren't part of the key, so a caller may join after an edit that came too late for
+// the builder to see. So the builder seals the round before its last look at them, and whoever
+// joins after that has to look for itself.
 import bytes { Bytes }
 import io
 import ./circles { Wait }
@@ -19,14 +23,20 @@ import ./workshop { Report }
 // carries on after this failure depends on what the command's calls `reported`.
 pub data Failure { reason: Text, printed: List<u8> = [], reported: Report = Report {} }
 
-pub type Outcome = built(Edition) | failed(Failure)
+// An edition is `found` if it was there by the time that the builder had its turn.
+pub type Outcome = built(Edition) | failed(Failure) | found(Edition)
 Outcome is Bytes
 
 // A waiter reads the outcome that the builder wrote.
 claim every outcome: Outcome { bytes.try_decode<Outcome>(bytes.encode(outcome)) == outcome }
 
-// `recorded_wait` is only here to be kept open.
-pub type Round { pub readonly key: Key, file: io.File, recorded_wait: io.File? }
+// `recorded_wait` is only here to be kept open. `is_late` means that this caller found it sealed.
+pub type Round {
+  pub readonly key: Key,
+  pub readonly is_late: Bool,
+  file: io.File,
+  recorded_wait: io.File?,
+}
 
 // `wait` was recorded for this round, which has that same file, and so still holds its lock.
 pub spec fn Round.keeps_on_record(self, wait: Wait) -> Bool {
@@ -60,7 +70,8 @@ pub fn join(store: Store, key: Key, wait: Wait? = none) -> Round {
   if io.exists(path) and read_outcome(io.open(path)) is not none { clear_away(locked, key) }
 
   recorded_wait = wait.map(asked => waits.record(locked, key, asked))
-  Round { key, file: io.open_to_write(path, durable: false), recorded_wait }
+  file = io.open_to_write(path, durable: false)
+  Round { key, is_late: file.size() > 0, file, recorded_wait }
 }
 
 // Returns the round's outcome, or none if this caller is now its builder.
@@ -84,6 +95,9 @@ pub fn Round.wait(self) -> Outcome? {
   @file.unlock()
   outcome
 }
+
+// A sealed round's file isn't empty, though it has no outcome yet.
+pub fn Round.seal(self) { @file.resize(1) }
 
 pub fn Round.end(self, store: Store, outcome: Outcome) {
   // Its waiters stay on record until the outcome is there for them to read.

@@ -29,3 +29,21 @@ test "nothing that a killed builder left in the file is taken for a new caller's
   _ = take builder
   expect waiter.wait() == built
 }
+
+test "a seal makes later callers late, and isn't taken for an outcome if its builder is killed" {
+  kept = Store.open("store")
+  (builder, early) = (join(kept, "key"), join(kept, "key"))
+  expect builder.wait() is none
+
+  // An earlier builder may have been killed as it wrote.
+  builder.file.write_at(0, bytes.encode(each(built, failure))[..each(0, 2)])
+  builder.seal()
+  late = join(kept, "key")
+  expect late.is_late and not early.is_late
+
+  _ = take builder
+  expect early.wait() is none
+  early.end(kept, failure)
+  _ = take early
+  expect late.wait() == failure
+}

@@ -67,10 +67,12 @@ fn run_steps(steps: [Text]) -> u8 {
   0
 }
 
-// Asks for another output, whose steps are in the file NAME.steps, and returns its path.
+// Asks for another output, whose steps are in the file NAME.steps, and returns its path. Any
+// inputs are listed in NAME.inputs.
 fn need(name: Str) -> Path? {
   steps = io.read_text("./{name}.steps").words().map(step => "{step}")
-  words: List<Text> = [name, "--", "steps"]
+  inputs = io.read_text("./{name}.inputs") catch io.Error { reason: :missing, .. } { "" }
+  words = "{name} {inputs} -- steps".words().map(word => "{word}")
   call = exec.run(exec.any_program("build-once", words + steps), exec.Start { error: :inherit })
   system.any_path((try call.output_if_ok()).utf8_lossy().trim())
 }

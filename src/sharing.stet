@@ -100,13 +100,26 @@ fn pass_on(workshop: Workshop?, report: Report) {
 }
 
 fn share(store: Store, request: Request, key: Key, parent: Text?) -> Edition {
-  if editions.find(store, key, request.name) is some(edition) { return edition }
+  loop {
+    if editions.find(store, key, request.name) is some(edition) { return edition }
 
-  round = rounds.join(store, key, parent.map(waiter => Wait { waiter, wanted: request.name }))
-  shared_outcome = round.wait()
-  if shared_outcome is some(:failed(failure)) { command.show(failure.printed) }
-  match shared_outcome else lead(store, request, key, round) {
-    :built(edition) => edition
+    round = rounds.join(store, key, parent.map(waiter => Wait { waiter, wanted: request.name }))
+    told = round.wait() else return edition_of(lead(store, request, key, round))
+    match told {
+      :failed(failure) => {
+        command.show(failure.printed)
+        fail failure
+      }
+      :built(edition) if not round.is_late => return edition
+      // Its followed inputs may have been checked before this call began, and edited in between.
+      :built(_) | :found(_) => continue
+    }
+  }
+}
+
+fn edition_of(outcome: Outcome) -> Edition {
+  match outcome {
+    :built(edition) | :found(edition) => edition
     :failed(failure) => fail failure
   }
 }
@@ -115,16 +128,16 @@ fn lead(store: Store, request: Request, key: Key, round: Round) -> Outcome {
   // The last look for a finished file comes after the name is locked, and the build borrows that
   // same lock, so it's still open when the file is published.
   claim Store.lock_name.calls.size <= 1
-  claim before build.attempt(_, built, built_key, turn) {
+  claim before build.attempt(_, built, led, turn) {
     built == request
-      and built_key == key
+      and led.key == round.key
       and any Store.lock_name(owner, name) returned held {
         identical(owner, store) and name == request.name and held.handle == turn.handle
       }
   }
 
   claim before Store.publish(_, _, published, _, name, _) {
-    published == key
+    published == round.key
       and name == request.name
       and after Store.lock_name(_, _) returned _ {
         last editions.find(store, key, name) returned none
@@ -148,9 +161,9 @@ fn lead(store: Store, request: Request, key: Key, round: Round) -> Outcome {
 
   // An earlier builder may have published it since this caller looked.
   outcome: Outcome = if editions.find(store, key, request.name) is some(edition) {
-    :built(edition)
+    :found(edition)
   } else {
-    build.attempt(store, request, key, turn)
+    build.attempt(store, request, round, turn)
   }
 
   // The drafts go first, since they may have filled the disk.

@@ -104,3 +104,13 @@ for damage in 'rm -r "$0"' 'truncate -s 9 "$0"/*'; do
   expect_exit 1 build-once outer -- sh -c 'build-once inner -- sh careless.sh; echo > "$BUILD_ONCE_OUT"'
   for name in inner outer; do expect_text err "$name failed: can't read which inputs its calls had"; done
 done
+
+# Waiters share a build even if it's out of date as soon as it ends, as its draft's folder goes.
+new_project fleeting
+echo "cd \${BUILD_ONCE_OUT%/*}; cp $PWD/schema $PWD/*.sh .; sh bundle.sh; cd $PWD; echo ran >> runs; $gate" > outer.sh
+for i in 1 2 3; do start $i outer -- sh outer.sh; done
+wait_for test -s runs
+wait_for callers_in_rounds 3
+touch go
+wait
+expect_same "$(cat "$(sort -u ./*.out)") $(sort -u ./*.code) $(cat runs)" '1 0 ran'
