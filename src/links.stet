@@ -52,6 +52,38 @@ pub fn route_to(given: Str, real_path: Str) -> Route {
   route
 }
 
+// Follows the absolute path `way`, and returns the part of it that comes after the last place that
+// `is_fleeting`, as an absolute path with its links left in. If the way breaks off in such a place,
+// the result is still in it.
+pub fn lasting_part(way: Str, is_fleeting: fn(Str) -> Bool) -> Text {
+  var lasting = "{way}", reached = "", left = names_last_first(way), link_count = 0
+  var is_passing = false
+  while left.pop() is some(name) and link_count <= max_links {
+    next = if name == ".." { "{reached.cut_last('/').0}" } else { "{reached}/{name}" }
+
+    // The folders that it climbs out through may not last either.
+    is_passing = is_fleeting(next) or (is_passing and name == "..")
+    link = target_of(system.any_path("{reached}/{name}")) catch _ { break }
+    if link is some(target) {
+      link_count += 1
+      if target.starts_with("/") { reached = "" }
+      left.append(names_last_first(target))
+    } else {
+      reached = next
+    }
+
+    if is_passing { lasting = ([reached] + left.reversed()).join("/") }
+  }
+
+  lasting
+}
+
+// Returns none if `path` isn't a link.
+fn target_of(path: Path) -> Text? {
+  found = file_details.metadata(path, follow: false) else fail io.error(path, :missing)
+  if found.kind is :link { system.decode_file_name(file_details.link_target(path)) } else { none }
+}
+
 fn names_last_first(path: Str) -> List<Text> {
   path.split('/').filter(name => name is not "" | ".").map(name => "{name}").reversed()
 }

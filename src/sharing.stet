@@ -80,7 +80,12 @@ pub fn obtain(store: Store, request: Request, parent: Text?) -> Path {
   paths = request.all_inputs()
   seen = inputs.survey(paths)
   key = recipe.key(request, seen)
-  own = if workshop is none { [] } else { followed.as_seen(paths, seen) }
+  own = if workshop is some(outer) {
+    outer.without_scratch(followed.as_seen(paths, seen))
+  } else {
+    []
+  }
+
   pass_on(workshop, Report { inputs: own })
 
   edition = share(store, request, key, parent) catch rounds.Failure(failure) {

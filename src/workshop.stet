@@ -8,6 +8,7 @@
 import bytes { Bytes }
 import io
 import ./followed { Followed }
+import ./links
 import ./request { Name }
 import ./store { Store, is_id, unique_id }
 
@@ -38,7 +39,27 @@ pub fn Workshop.scratch(self) -> Path { "{@folder}/tmp" }
 
 fn Workshop.reports(self) -> Path { "{@folder}/reports" }
 
-pub fn Workshop.report(self, report: Report) {
+fn Workshop.is_scratch(self, real_path: Str) -> Bool {
+  "{real_path}/".starts_with("{@scratch().display()}/")
+}
+
+// Returns the inputs as this build follows them. A scratch file is left out, and a way that leads
+// through the scratch folder starts where it comes out.
+pub fn Workshop.without_scratch(self, inputs: [Followed]) -> List<Followed> {
+  inputs.filter_map(input => {
+    if @is_scratch(input.contents.path) { return none }
+    if input.way == input.contents.path { return input }
+
+    lasting = links.lasting_part(input.way, path => @is_scratch(path))
+    if lasting == input.way { return input }
+
+    way = if @is_scratch(lasting) { input.contents.path } else { lasting }
+    Followed { ..input, given: way, way }
+  })
+}
+
+pub fn Workshop.report(self, offered: Report) {
+  report = Report { ..offered, inputs: @without_scratch(offered.inputs) }
   if report.inputs.is_empty() and report.is_complete { return }
 
   // If the folder is gone then so is the build, and nothing will be made from this call's answer.

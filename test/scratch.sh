@@ -33,3 +33,57 @@ expect_exit 0 $unprivileged build-once a -- sh -c 'kept=$PWD/kept; cd "$BUILD_ON
   mkdir -p a/b; ln -s "$kept" a/b/link; chmod 0 a/b; chmod 555 a .; echo > "$BUILD_ONCE_OUT"'
 expect_same "$(echo $(cat err; ls .build-once/work; ls kept; stat -c %a kept))" 'file 555'
 chmod 755 kept
+
+# new_join NAME: a project with a script `ask`, whose output is an inner call's inputs, joined.
+new_join() {
+  new_project "$1"
+  echo 'cat "$@" > "$BUILD_ONCE_OUT"' > join.sh
+  echo "cp \"\$(build-once client \"\$@\" -- sh $PWD/join.sh \"\$@\")\" \"\$BUILD_ONCE_OUT\"" > ask
+}
+
+# A scratch file isn't followed by its build or the one around it, even through a link from outside.
+new_join part
+cat > bundle.sh <<'END'
+echo ran >> runs
+printf p > "$BUILD_ONCE_TMP/part"
+ln -s "$BUILD_ONCE_TMP/part" link
+sh ask "$BUILD_ONCE_TMP/part" link schema
+rm "$BUILD_ONCE_TMP/part" link
+END
+expect_same "$(made site) $(made site) $(made bundle) $(cat runs)" 'pp1 pp1 pp1 ran'
+echo 2 > schema
+expect_same "$(made site)" pp2
+
+# Nothing else is scratch.
+for part in part '$BUILD_ONCE_OUT.part' '$BUILD_ONCE_TMP.part'; do
+  expect_exit 1 build-once a -- sh -c "touch $part; sh ask $part; rm $part"
+  expect_text err 'part changed during the build'
+done
+
+# A build inside does follow it.
+new_join inside
+echo 'sh ask "$PART"' > bundle.sh
+cat > outer.sh <<'END'
+export PART=$BUILD_ONCE_TMP/part
+for version in a b; do printf $version > "$PART"; cat "$(build-once bundle -- sh bundle.sh)"; done > "$BUILD_ONCE_OUT"
+END
+expect_same "$(made outer)" ab
+expect_inputs "$(build-once outer -- sh outer.sh)" ''
+
+# A link there counts as the file elsewhere, and any link that it goes on through still counts.
+number=0
+for way in 'ln -s $top/current l; set l' 'ln -s ../../../../../current l; set l' \
+  'ln -s $top d; set d/current' 'mkdir d; ln -s $top/current m; ln -s ../m d/l; set $PWD/d/l' \
+  'set ../../../../../current' 'ln -s $top/sub d; set d/../current'; do
+  new_join link_$((number += 1))
+  mkdir sub
+  ln -s schema current
+  echo 'echo ran >> runs; top=$PWD; cd "$BUILD_ONCE_TMP";' "$way;" 'sh $top/ask "$1"; rm -rf ./*' > bundle.sh
+  expect_same "$way: $(made site) $(made site) $(cat runs)" "$way: 1 1 ran"
+  expect_inputs "$(build-once site -- sh site.sh)" 'same schema'
+  echo 2 > schema
+  expect_same "$way: $(made site)" "$way: 2"
+  echo 3 > other
+  ln -sf other current
+  expect_same "$way: $(made site)" "$way: 3"
+done
