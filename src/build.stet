@@ -26,14 +26,20 @@ Problem is Shown {
   fn text(self) -> Text { @reason }
 }
 
-// `turn` is the lock on the output's name.
-pub fn attempt(store: Store, request: Request, round: Round, turn: io.File) -> Outcome {
+// `turn` is the lock on the output's name, and `parent` names the build that this one is inside.
+pub fn attempt(
+  store: Store,
+  request: Request,
+  round: Round,
+  turn: io.File,
+  parent: Text?,
+) -> Outcome {
   claim if result is :built(made) {
     Store.publish(store, _, round.key, made.id, request.name, _) returned _
   }
 
   var printed = Tail.new(max_shared_bytes), reported = Report {}
-  edition = make(store, request, round, turn, edit printed, edit reported) catch e {
+  edition = make(store, request, round, turn, parent, edit printed, edit reported) catch e {
     return :failed(Failure { reason: "{e}", printed: printed.bytes(), reported })
   }
 
@@ -46,6 +52,7 @@ fn make(
   request: Request,
   round: Round,
   turn: io.File,
+  parent: Text?,
   edit printed: Tail,
   edit reported: Report,
 ) -> Edition {
@@ -120,7 +127,7 @@ fn make(
   if not before.is_empty() { inputs.wait_for_tick() }
 
   draft = store.new_draft(request.name)
-  workshop = Workshop.open(store, request.name)
+  workshop = Workshop.open(store, request.name, parent)
   ancestry.note_builder(store, request.name)
   watch = if before.is_empty() {
     none

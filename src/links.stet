@@ -55,7 +55,7 @@ pub fn route_to(given: Str, real_path: Str) -> Route {
 // Follows the absolute path `way`, and returns the part of it that comes after the last place that
 // `is_fleeting`, as an absolute path with its links left in. If the way breaks off in such a place,
 // the result is still in it.
-pub fn lasting_part(way: Str, is_fleeting: fn(Str) -> Bool) -> Text {
+pub fn lasting_part(way: Str, is_fleeting: fn(Str) -> Bool fails io.Error) -> Text {
   var lasting = "{way}", reached = "", left = names_last_first(way), link_count = 0
   var is_passing = false
   while left.pop() is some(name) and link_count <= max_links {

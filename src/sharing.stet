@@ -54,17 +54,17 @@ pub fn obtain(store: Store, request: Request, parent: Text?) -> Path {
   // A call from a build has its wait on record when it starts to wait for a builder, and for its
   // turn at the name. It still does when it ends the round, after which it waits for no build.
   claim before Round.wait(round) { is_on_record(round, request, parent) and is_record_intact() }
-  claim before lead(_, _, _, round) { is_on_record(round, request, parent) }
+  claim before lead(_, _, round, _) { is_on_record(round, request, parent) }
   claim before Store.lock_name(_, _) { is_record_intact() }
   claim before Round.end(round, _, _) { is_on_record(round, request, parent) }
 
   // A caller builds at most once, and only if its round turned out to have no outcome.
   claim build.attempt.calls.size <= 1
-  claim before build.attempt(_, _, _, _) { last Round.wait returned none }
+  claim before build.attempt(_, _, _, _, _) { last Round.wait returned none }
 
   // It gets no path if its own build failed, or if it's told that another's did.
   claim if succeeds {
-    every build.attempt(_, _, _, _) returned own { own is :built(_) }
+    every build.attempt(_, _, _, _, _) returned own { own is :built(_) }
   }
 
   claim if succeeds {
@@ -76,7 +76,7 @@ pub fn obtain(store: Store, request: Request, parent: Text?) -> Path {
     if told is some(:failed(failure)) { fails rounds.Failure(own) and own == failure }
   }
 
-  workshop = if parent is some(name) { Workshop.current(store, name) } else { none }
+  workshop = Workshop.current(store, parent)
   paths = request.all_inputs()
   seen = inputs.survey(paths)
   key = recipe.key(request, seen)
@@ -109,7 +109,7 @@ fn share(store: Store, request: Request, key: Key, parent: Text?) -> Edition {
     if editions.find(store, key, request.name) is some(edition) { return edition }
 
     round = rounds.join(store, key, parent.map(waiter => Wait { waiter, wanted: request.name }))
-    told = round.wait() else return edition_of(lead(store, request, key, round))
+    told = round.wait() else return edition_of(lead(store, request, round, parent))
     match told {
       :failed(failure) => {
         command.show(failure.printed)
@@ -129,11 +129,11 @@ fn edition_of(outcome: Outcome) -> Edition {
   }
 }
 
-fn lead(store: Store, request: Request, key: Key, round: Round) -> Outcome {
+fn lead(store: Store, request: Request, round: Round, parent: Text?) -> Outcome {
   // The last look for a finished file comes after the name is locked, and the build borrows that
   // same lock, so it's still open when the file is published.
   claim Store.lock_name.calls.size <= 1
-  claim before build.attempt(_, built, led, turn) {
+  claim before build.attempt(_, built, led, turn, _) {
     built == request
       and led.key == round.key
       and any Store.lock_name(owner, name) returned held {
@@ -145,7 +145,7 @@ fn lead(store: Store, request: Request, key: Key, round: Round) -> Outcome {
     published == round.key
       and name == request.name
       and after Store.lock_name(_, _) returned _ {
-        last editions.find(store, key, name) returned none
+        last editions.find(store, round.key, name) returned none
       }
   }
 
@@ -165,10 +165,10 @@ fn lead(store: Store, request: Request, key: Key, round: Round) -> Outcome {
   store.discard_drafts(request.name)
 
   // An earlier builder may have published it since this caller looked.
-  outcome: Outcome = if editions.find(store, key, request.name) is some(edition) {
+  outcome: Outcome = if editions.find(store, round.key, request.name) is some(edition) {
     :found(edition)
   } else {
-    build.attempt(store, request, round, turn)
+    build.attempt(store, request, round, turn, parent)
   }
 
   // The drafts go first, since they may have filled the disk.

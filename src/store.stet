@@ -192,6 +192,12 @@ pub fn Store.new_draft(self, name: Name) -> Path { "{@new_work_folder(name)}/{na
 
 pub fn Store.work_folder(self, name: Str, id: Str) -> Path { "{@root}/work/{name}/{id}" }
 
+// Returns none of them if `real_path` is anywhere else.
+pub fn Store.names_below_work(self, real_path: Str) -> List<Text> {
+  below = real_path.strip_prefix("{@root.display().trim_suffix("/")}/work/") else return []
+  below.split('/').map(name => "{name}")
+}
+
 // It's discarded with the drafts.
 pub fn Store.new_work_folder(self, name: Name) -> Path {
   folder = @work_folder(name, unique_id())

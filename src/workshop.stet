@@ -3,6 +3,7 @@
 //
 //   tmp/        The command's scratch folder.
 //   reports/ID  Some inputs that a call wants the build to follow. It arrives whole, by a rename.
+//   around      The IDs of the workshops of the builds around this one.
 //
 // Each run has a new one, so a call from a killed build adds nothing to the one that takes over.
 import bytes { Bytes }
@@ -12,35 +13,47 @@ import ./links
 import ./request { Name }
 import ./store { Store, is_id, unique_id }
 
-pub type Workshop { folder: Path }
+pub type Workshop { store: Store, name: Text, id: Text }
 
 // Some inputs to follow. It's incomplete if there were others, whose report couldn't be read.
 pub data Report { inputs: List<Followed> = [], is_complete: Bool = true }
 pub Report is Bytes
 
-pub fn Workshop.open(store: Store, name: Name) -> Workshop {
+// `parent` names the build that this one is inside.
+pub fn Workshop.open(store: Store, name: Name, parent: Text?) -> Workshop {
   id = unique_id()
-  opened = Workshop { folder: store.work_folder(name, id) }
+  opened = Workshop { store, name, id }
   for folder in [opened.scratch(), opened.reports()] { io.make_folders(folder, durable: false) }
+  if Workshop.current(store, parent) is some(outer) {
+    io.save("{opened.folder()}/around", "{outer.ids_around()} {outer.id}", durable: false)
+  }
+
   io.save(store.workshop_note(name), id, durable: false)
   opened
 }
 
-// Returns none if that build is over.
-pub fn Workshop.current(store: Store, name: Str) -> Workshop? {
-  id = io.read_text(store.workshop_note(name)) catch io.Error { reason: :missing, .. } {
-    return none
-  }
-
-  Workshop { folder: store.work_folder(name, id) }
+// Returns none unless `build` is going on.
+pub fn Workshop.current(store: Store, build: Text?) -> Workshop? {
+  name = try build
+  Workshop { store, name, id: try read_note(store.workshop_note(name)) }
 }
 
-pub fn Workshop.scratch(self) -> Path { "{@folder}/tmp" }
+fn read_note(path: Path) -> Text? {
+  io.read_text(path) catch io.Error { reason: :missing, .. } { return none }
+}
 
-fn Workshop.reports(self) -> Path { "{@folder}/reports" }
+fn Workshop.folder(self) -> Path { @store.work_folder(@name, @id) }
 
+pub fn Workshop.scratch(self) -> Path { "{@folder()}/tmp" }
+
+fn Workshop.reports(self) -> Path { "{@folder()}/reports" }
+
+fn Workshop.ids_around(self) -> Text { read_note("{@folder()}/around") else "" }
+
+// Whether it's in the scratch folder of this build, or of one inside it.
 fn Workshop.is_scratch(self, real_path: Str) -> Bool {
-  "{real_path}/".starts_with("{@scratch().display()}/")
+  [name, id, "tmp", ..] = @store.names_below_work(real_path) else return false
+  id == @id or Workshop { store: @store, name, id }.ids_around().words().has(@id)
 }
 
 // Returns the inputs as this build follows them. A scratch file is left out, and a way that leads

@@ -54,6 +54,13 @@ expect_same "$(made site) $(made site) $(made bundle) $(cat runs)" 'pp1 pp1 pp1 
 echo 2 > schema
 expect_same "$(made site)" pp2
 
+# That holds even if a build around it names the file in a call of its own.
+new_join borrowed
+echo "echo p > \$BUILD_ONCE_TMP/part; ln -s \$BUILD_ONCE_TMP/part lent; $gate; echo > \$BUILD_ONCE_OUT" > bundle.sh
+echo 'sh site.sh & until [ -e lent ]; do sleep 0.05; done; sh ask lent; touch go; wait' > outer.sh
+expect_exit 0 timeout 60 build-once outer -- sh outer.sh
+expect_inputs "$(cat out)" ''
+
 # Nothing else is scratch.
 for part in part '$BUILD_ONCE_OUT.part' '$BUILD_ONCE_TMP.part'; do
   expect_exit 1 build-once a -- sh -c "touch $part; sh ask $part; rm $part"
