@@ -60,6 +60,7 @@ fn run_steps(steps: [Text]) -> u8 {
       "exit" => return u8(number(value))
       "exit-if-marked" => if io.read_text("marks") == value { return 9 }
       "need" => append(out, io.read_text(need(value) else return 1))
+      "try" => _ = need(value)
       else => panic("there's no such step")
     }
   }
