@@ -165,14 +165,8 @@ fn make(
     fail Problem { reason: "can't read which inputs its calls had" }
   }
 
-  editions.add(
-    store,
-    draft,
-    round.key,
-    request.name,
-    before.map(seen => seen.contents),
-    reported.inputs,
-  )
+  own = before.map(seen => seen.contents)
+  editions.add(store, draft, round.key, request.name, own, reported.inputs)
 }
 
 fn changed(input: Str) -> Problem {

@@ -56,9 +56,8 @@ pub fn record_of(path: Path) -> Record? {
 
 // Returns none if it's missing, or isn't the one that the edition was named for.
 fn read_record(store: Store, key: Key, id: EditionId) -> Record? {
-  file = file_details.open_regular_file(
-    store.record_file(key, id)
-  ) catch io.Error { reason: :missing, .. } {
+  path = store.record_file(key, id)
+  file = file_details.open_regular_file(path) catch io.Error { reason: :missing, .. } {
     return none
   }
 

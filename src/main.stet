@@ -25,11 +25,13 @@ claim never uses rounds.clear_away except [rounds.join, rounds.Round.end]
 // No store is made or used but the one that `answer` has checked.
 claim never uses Store.open except [answer]
 
-// A caller only waits for a build in two places, which the claims on `sharing.obtain` cover.
+// A caller only waits for a build in two places, which the claims on `sharing.take_part` cover.
 claim never uses store.wait_for_lock except [rounds.Round.wait, Store.lock_name, Store.lock]
-claim never uses rounds.Round.wait except [sharing.obtain]
+claim never uses rounds.Round.wait except [sharing.take_part]
 claim never uses Store.lock_name except [sharing.lead]
-claim never uses sharing.lead except [sharing.obtain]
+claim never uses sharing.lead except [sharing.take_part]
+claim never uses sharing.take_part except [sharing.share]
+claim never uses sharing.share except [sharing.obtain]
 claim never uses sharing.obtain except [answer]
 claim never uses io.File.unlock except [rounds.Round.wait]
 

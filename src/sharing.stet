@@ -30,51 +30,22 @@ spec fn is_record_intact() -> Bool {
 
 // Returns the path of the finished output. `parent` names the build that this call is part of.
 pub fn obtain(store: Store, request: Request, parent: Text?) -> Path {
-  // The path is the one for this request and the inputs that it saw. A file has been published
-  // there, as this caller saw for itself or was told in the round for that key.
+  // The path is that of an edition for this request and the inputs that it saw.
   claim if succeeds {
     any inputs.survey(paths) returned seen {
       own_key = recipe.key(request, seen)
       paths == request.all_inputs()
-        and any Store.finished(_, _, id, _) returned _ {
-          identical(result, store.finished(own_key, id, request.name))
-            and (saw_published(store, own_key, id, request.name)
-              or any Round.wait(round) returned some(:built(told)) {
-                round.key == own_key and told.id == id
-              })
-        }
+        and last share(store, request, own_key, parent) returned edition
+        and identical(result, store.finished(own_key, edition.id, request.name))
     }
   }
 
-  // A builder only tells its round that a file is there if it saw that.
-  claim before Round.end(round, _, outcome) {
-    if outcome is :built(edition) { saw_published(store, round.key, edition.id, request.name) }
+  claim share.calls.size <= 1
+  claim before share(used, asked, _, outer) {
+    identical(used, store) and asked == request and outer == parent
   }
 
-  // A call from a build has its wait on record when it starts to wait for a builder, and for its
-  // turn at the name. It still does when it ends the round, after which it waits for no build.
-  claim before Round.wait(round) { is_on_record(round, request, parent) and is_record_intact() }
-  claim before lead(_, _, round, _) { is_on_record(round, request, parent) }
-  claim before Store.lock_name(_, _) { is_record_intact() }
-  claim before Round.end(round, _, _) { is_on_record(round, request, parent) }
-
-  // A caller builds at most once, and only if its round turned out to have no outcome.
-  claim build.attempt.calls.size <= 1
-  claim before build.attempt(_, _, _, _, _) { last Round.wait returned none }
-
-  // It gets no path if its own build failed, or if it's told that another's did.
-  claim if succeeds {
-    every build.attempt(_, _, _, _, _) returned own { own is :built(_) }
-  }
-
-  claim if succeeds {
-    every Round.wait(_) returned told { told is none | some(:built(_)) }
-  }
-
-  // A waiter fails with the very error that it was told.
-  claim every Round.wait(_) returned told {
-    if told is some(:failed(failure)) { fails rounds.Failure(own) and own == failure }
-  }
+  claim if fails rounds.Failure(own) { share failed rounds.Failure(own) }
 
   workshop = Workshop.current(store, parent)
   paths = request.all_inputs()
@@ -105,19 +76,76 @@ fn pass_on(workshop: Workshop?, report: Report) {
 }
 
 fn share(store: Store, request: Request, key: Key, parent: Text?) -> Edition {
+  // This caller checked the edition itself, or got it from a round that vouches for it.
+  claim if succeeds {
+    (last editions.find(store, key, request.name) returned some(found) and found == result)
+      or (last take_part(store, request, key, parent) returned some(given) and given == result)
+  }
+
+  // However many rounds it's in, it builds at most once.
+  claim build.attempt.calls.size <= 1
+  claim before take_part(used, asked, _, outer) {
+    identical(used, store) and asked == request and outer == parent
+  }
+
   loop {
     if editions.find(store, key, request.name) is some(edition) { return edition }
+    if take_part(store, request, key, parent) is some(edition) { return edition }
+  }
+}
 
-    round = rounds.join(store, key, parent.map(waiter => Wait { waiter, wanted: request.name }))
-    told = round.wait() else return edition_of(lead(store, request, round, parent))
-    match told {
-      :failed(failure) => {
-        command.show(failure.printed)
-        fail failure
+// Waits or builds in one round. Returns none if the edition's followed inputs may have been checked
+// before this caller came, and edited in between.
+fn take_part(store: Store, request: Request, key: Key, parent: Text?) -> Edition? {
+  // The edition has been published, as this caller saw for itself or was told in the round for that
+  // key. It only believes a round that it joined before the seal.
+  claim if succeeds and result is some(edition) {
+    saw_published(store, key, edition.id, request.name)
+      or any Round.wait(round) returned some(:built(told)) {
+        round.key == key and not round.is_late and told == edition
       }
-      :built(edition) if not round.is_late => return edition
-      // Its followed inputs may have been checked before this call began, and edited in between.
-      :built(_) | :found(_) => continue
+  }
+
+  // A builder only tells its round that a file is there if it saw that.
+  claim before Round.end(round, _, outcome) {
+    if outcome is :built(edition) | :found(edition) {
+      saw_published(store, round.key, edition.id, request.name)
+    }
+  }
+
+  // A call from a build has its wait on record when it starts to wait for a builder, and for its
+  // turn at the name. It still does when it ends the round, after which it waits for no build.
+  claim before Round.wait(round) { is_on_record(round, request, parent) and is_record_intact() }
+  claim before lead(_, _, round, _) { is_on_record(round, request, parent) }
+  claim before Store.lock_name(_, _) { is_record_intact() }
+  claim before Round.end(round, _, _) { is_on_record(round, request, parent) }
+
+  // A caller builds at most once, and only if its round turned out to have no outcome.
+  claim build.attempt.calls.size <= 1
+  claim before build.attempt(_, _, _, _, _) { last Round.wait returned none }
+
+  // It gets no path if its own build failed, or if it's told that another's did.
+  claim if succeeds {
+    every build.attempt(_, _, _, _, _) returned own { own is :built(_) }
+  }
+
+  claim if succeeds {
+    every Round.wait(_) returned told { told is not some(:failed(_)) }
+  }
+
+  // A waiter fails with the very error that it was told.
+  claim every Round.wait(_) returned told {
+    if told is some(:failed(failure)) { fails rounds.Failure(own) and own == failure }
+  }
+
+  round = rounds.join(store, key, parent.map(waiter => Wait { waiter, wanted: request.name }))
+  told = round.wait() else return edition_of(lead(store, request, round, parent))
+  match told {
+    :built(edition) if not round.is_late => edition
+    :built(_) | :found(_) => none
+    :failed(failure) => {
+      command.show(failure.printed)
+      fail failure
     }
   }
 }
