@@ -5,7 +5,7 @@ import tasks
 import ./ancestry
 import ./command
 import ./editions { Edition }
-import ./followed { Checker }
+import ./followed { Checker, were_found_same }
 import ./inputs
 import ./lookout { Lookout }
 import ./recipe
@@ -37,6 +37,16 @@ pub fn attempt(
   claim if result is :built(made) {
     Store.publish(store, _, round.key, made.id, request.name, _) returned _
   }
+
+  // Even a failure says what the command's calls reported.
+  claim every Workshop.gather(_) returned all {
+    match result {
+      :built(made) | :found(made) => made.followed == all.inputs
+      :failed(failure) => failure.reported == all
+    }
+  }
+
+  claim after command.run(_, _, _, _, _, _) returned _ { Workshop.gather returned _ }
 
   var printed = Tail.new(max_shared_bytes), reported = Report {}
   edition = make(store, request, round, turn, parent, edit printed, edit reported) catch e {
@@ -112,6 +122,20 @@ fn make(
     lent.handle == turn.handle
       and identical(used, store)
       and ancestry.note_builder(store, request.name) returned _
+  }
+
+  // The edition follows all that its command's calls reported. Each of those was found to be the
+  // same once the command had ended and the round was sealed.
+  claim before Workshop.gather(gathered) {
+    command.run returned _ and last Workshop.open returned opened and identical(gathered, opened)
+  }
+
+  claim before Checker.is_same(_, _) { command.run returned _ and Round.seal returned _ }
+  claim before editions.add(followed: kept) {
+    last Workshop.gather returned all
+      and all.is_complete
+      and kept == all.inputs
+      and were_found_same(kept)
   }
 
   claim if succeeds {

@@ -3,7 +3,7 @@
 import bytes { Bytes }
 import file_details
 import io
-import ./followed { Checker, Followed }
+import ./followed { Checker, Followed, were_found_same }
 import ./inputs { Contents }
 import ./recipe { Key }
 import ./request { Name }
@@ -19,6 +19,14 @@ pub data Edition { id: EditionId, followed: List<Followed> = [] }
 
 // Returns the newest edition whose followed inputs are all the same.
 pub fn find(store: Store, key: Key, name: Name) -> Edition? {
+  // Its file is there, and each input that its own record follows was found to be the same.
+  claim if succeeds and result is some(edition) {
+    Store.has_finished(store, key, edition.id, name) returned true
+      and last read_record(store, key, edition.id) returned some(record)
+      and record.followed == edition.followed
+      and were_found_same(edition.followed)
+  }
+
   var checker = Checker.new()
   for id in store.edition_ids(key) {
     if not store.has_finished(key, id, name) { continue }
@@ -40,6 +48,10 @@ pub fn add(
   own: [Contents],
   followed: [Followed],
 ) -> Edition {
+  claim before Store.publish(record: saved) {
+    bytes.try_decode<Record>(saved) is some(kept) and kept.own == own and kept.followed == followed
+  }
+
   record = bytes.encode(Record { name, own, followed })
   newest = store.edition_ids(key).first_where(id => store.has_finished(key, id, name))
   id = edition_id((newest?.number else 0) + 1, record)

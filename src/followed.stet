@@ -35,6 +35,20 @@ pub fn Checker.new() -> Checker { Checker { digests: Map() } }
 
 // An input that's missing or unreadable isn't the same.
 pub fn Checker.is_same(edit self, input: Followed) -> Bool {
+  // Its way leads to the real path that the call saw, and that file has the digest that it saw.
+  claim if result {
+    not input.was_seen_to_change
+      and (any io.real_path(way) returned real_path {
+        identical(way, system.any_path(input.way)) and real_path == input.contents.path
+      })
+      and @digests.get(input.contents.path) == input.contents.digest
+  }
+
+  // A digest is only remembered for the file that it was read from.
+  claim every path, digest in @digests {
+    (old @digests).get(path) == digest or read_digest(path) returned digest
+  }
+
   if input.was_seen_to_change { return false }
 
   real_path = io.real_path(system.any_path(input.way)) catch _ { return false }
@@ -47,7 +61,17 @@ pub fn Checker.is_same(edit self, input: Followed) -> Bool {
   @digests.get(real_path) == input.contents.digest
 }
 
+pub spec fn were_found_same(inputs: [Followed]) -> Bool {
+  every input in inputs { Checker.is_same(_, input) returned true }
+}
+
 pub fn Checker.first_changed(edit self, inputs: [Followed]) -> Followed? {
+  claim if result is some(blamed) {
+    inputs.has(blamed) and Checker.is_same(_, blamed) returned false
+  } else {
+    were_found_same(inputs)
+  }
+
   for input in inputs {
     if not @is_same(input) { return input }
   }

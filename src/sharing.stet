@@ -28,6 +28,10 @@ spec fn is_record_intact() -> Bool {
     and after waits.record(_, _, _) returned _ { waits.forget_round never called }
 }
 
+spec fn was_reported(inputs: [followed.Followed]) -> Bool {
+  any Workshop.report(_, report) returned _ { report.inputs == inputs }
+}
+
 // Returns the path of the finished output. `parent` names the build that this call is part of.
 pub fn obtain(store: Store, request: Request, parent: Text?) -> Path {
   // The path is that of an edition for this request and the inputs that it saw.
@@ -46,6 +50,26 @@ pub fn obtain(store: Store, request: Request, parent: Text?) -> Path {
   }
 
   claim if fails rounds.Failure(own) { share failed rounds.Failure(own) }
+
+  // A call from a build gives no path, and no build's failure, until it has reported its own inputs
+  // and all that its outcome follows.
+  claim Workshop.current(store, parent) called
+  claim before share(_, _, _, _) {
+    Workshop.current returned none
+      or (last followed.as_seen(request.all_inputs(), _) returned seen
+        and any Workshop.without_scratch(_, offered) returned kept {
+          offered == seen and was_reported(kept)
+        })
+  }
+
+  claim if succeeds {
+    Workshop.current returned none
+      or (last share returned edition and was_reported(edition.followed))
+  }
+
+  claim if fails rounds.Failure(failure) {
+    Workshop.current returned none or Workshop.report(_, failure.reported) returned _
+  }
 
   workshop = Workshop.current(store, parent)
   paths = request.all_inputs()

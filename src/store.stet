@@ -258,6 +258,13 @@ pub fn Store.publish(self, draft: Path, key: Key, id: EditionId, name: Name, rec
     identical(from, draft) and identical(to, @finished(key, id, name)) and is_durable
   }
 
+  // Nor does it leave the file without its record.
+  claim before io.rename_new(_, _, _) {
+    last io.save(path, saved, true) returned _
+      and identical(path, @record_file(key, id))
+      and saved == record
+  }
+
   claim if succeeds { io.rename_new returned _ }
 
   io.make_folders(@edition_folder(key, id))

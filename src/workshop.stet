@@ -59,6 +59,14 @@ fn Workshop.is_scratch(self, real_path: Str) -> Bool {
 // Returns the inputs as this build follows them. A scratch file is left out, and a way that leads
 // through the scratch folder starts where it comes out.
 pub fn Workshop.without_scratch(self, inputs: [Followed]) -> List<Followed> {
+  // No other file is left out, or given another digest.
+  claim if succeeds {
+    every input in inputs {
+      Workshop.is_scratch(_, input.contents.path) returned true
+        or result.any(kept => kept.contents == input.contents)
+    }
+  }
+
   inputs.filter_map(input => {
     if @is_scratch(input.contents.path) { return none }
     if input.way == input.contents.path { return input }
@@ -82,9 +90,26 @@ pub fn Workshop.report(self, offered: Report) {
 
 // Returns all that the calls have reported. If two saw an input differently, it has both.
 pub fn Workshop.gather(self) -> Report {
+  // Nothing that it read is left out, and a report that it couldn't read makes the whole
+  // incomplete.
+  claim every Workshop.read_report(_, _) returned one {
+    if one is some(report) {
+      (every input in report.inputs { result.inputs.has(input) })
+        and (report.is_complete or not result.is_complete)
+    } else {
+      not result.is_complete
+    }
+  }
+
   names = io.list_names(@reports()) catch _ { return Report { is_complete: false } }
   var found = Set<Followed>(), is_complete = true
   for name in names {
+    invariant every Workshop.read_report(_, _) returned one {
+      if one is some(earlier) {
+        every input in earlier.inputs { found.has(input) }
+      }
+    }
+
     if not is_id(name) { continue }  // A call was killed while it saved this.
 
     report = @read_report(name) else Report { is_complete: false }
