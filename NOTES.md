@@ -1,7 +1,10 @@
 # Notes
 
 ## Open questions about the spec
-None.
+- **Which error do I get if the command fails, and a followed input has changed too?** The command's,
+  as for a listed input. The exit code is 1 either way.
+- **What if a link in the scratch folder leads to another link, elsewhere?** That second link is still
+  followed, so repointing it gives a new build. Following only the real file could break rule 9.
 
 ## Rules that must always hold
 1. I never get the path of a partial output.
@@ -33,7 +36,15 @@ None.
 - An output follows every input of each call in its build, to any depth, even of one that exits with 1.
   I get the newest finished file whose followed inputs are all the same, or else a new one.
 - A file in a build's scratch folder isn't followed by that build, or by those around it. A link there
-  counts as the file that it leads to.
+  counts as the file that it leads to, but a hard link is a scratch file. A build inside that one does
+  follow the file.
+- A call that exits with 1 looks at its inputs again. If one has changed, the build around it fails too,
+  even if that edit is then undone.
+- A call that can't report its inputs to its build exits with 2. A build that can't read a report fails,
+  and so do those around it.
+- A caller that comes while a build is being published checks the followed inputs for itself.
+- A finished file whose record of inputs is lost or damaged is treated as one that never had it.
+- `--inputs` takes any path that leads to a finished file, but not a copy of one or a hard link to it.
 - A file from before outputs followed inputs stays, but is never given out, and `--inputs` refuses it.
 - An input that changes during a build fails it, for all its waiters, with no retry.
 - A command that dies by a signal has failed. Only a killed call of this tool is replaced.
