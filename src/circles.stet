@@ -96,6 +96,7 @@ proof fn avoids_new_wait(waits: [Wait], new: Wait, reached: Map<Text, List<Text>
 
     // The last name is also the first, so all of them are reached.
     prove every i in 0..names.size { reached.has(names[i]) } by {
+      // Each is reached by going on from the first.
       stays_reached(waits + [new], reached, names, 0, i)
     }
   }
