@@ -1,4 +1,5 @@
 // Gets a caller its output, by building it or by waiting for the caller that does.
+import io
 import ./build
 import ./circles { Wait }
 import ./command
@@ -49,7 +50,21 @@ pub fn obtain(store: Store, request: Request, parent: Text?) -> Path {
     identical(used, store) and asked == request and outer == parent
   }
 
-  claim if fails rounds.Failure(own) { share failed rounds.Failure(own) }
+  // It gets no path if its own build failed, or if it's told that another's did.
+  claim if succeeds {
+    every build.attempt(_, _, _, _, _) returned own { own is :built(_) }
+  }
+
+  claim if succeeds {
+    every Round.wait(_) returned told { told is not some(:failed(_)) }
+  }
+
+  // A waiter fails with the very error that it was told, unless it can't report to its own build.
+  claim every Round.wait(_) returned told {
+    if told is some(:failed(failure)) {
+      (fails rounds.Failure(own) and own == failure) or (parent is not none and fails io.Error)
+    }
+  }
 
   // A call from a build gives no path, and no build's failure, until it has reported its own inputs
   // and all that its outcome follows.
@@ -147,20 +162,6 @@ fn take_part(store: Store, request: Request, key: Key, parent: Text?) -> Edition
   // A caller builds at most once, and only if its round turned out to have no outcome.
   claim build.attempt.calls.size <= 1
   claim before build.attempt(_, _, _, _, _) { last Round.wait returned none }
-
-  // It gets no path if its own build failed, or if it's told that another's did.
-  claim if succeeds {
-    every build.attempt(_, _, _, _, _) returned own { own is :built(_) }
-  }
-
-  claim if succeeds {
-    every Round.wait(_) returned told { told is not some(:failed(_)) }
-  }
-
-  // A waiter fails with the very error that it was told.
-  claim every Round.wait(_) returned told {
-    if told is some(:failed(failure)) { fails rounds.Failure(own) and own == failure }
-  }
 
   round = rounds.join(store, key, parent.map(waiter => Wait { waiter, wanted: request.name }))
   told = round.wait() else return edition_of(lead(store, request, round, parent))
