@@ -1,10 +1,13 @@
 # Notes
 
 ## Open questions about the spec
-- **Which error do I get if the command fails, and a followed input has changed too?** The command's,
-  as for a listed input. The exit code is 1 either way.
-- **What if a link in the scratch folder leads to another link, elsewhere?** That second link is still
-  followed, so repointing it gives a new build. Following only the real file could break rule 9.
+- **Does `--fresh` share a build of the same file that's already going on?** Yes, by rule 3, and rule 11
+  allows it. So if I upgrade a generator during that build, I have to ask again once it has ended.
+- **Does the earlier file come back if the new one goes out of date, and the earlier one still fits?**
+  No, the output is built again. Only that one file is replaced, so a file for other versions of the
+  inputs is still given out when they come back.
+- **What if a call without `--fresh` is waiting for a fresh build that fails?** It only waits if no file
+  fitted when it came. It then gets the error, by rule 4, even if a file has come to fit since.
 
 ## Rules that must always hold
 1. I never get the path of a partial output.
@@ -21,6 +24,8 @@
 9. I never get an output that was made from another version of an input that it follows, however deep,
    even after a kill or a power cut.
 10. The tool never changes or replaces a file whose path it has given out.
+11. With `--fresh`, I never get a file that was finished before my call began.
+12. A fresh build that fails or is killed never costs me the earlier file.
 
 ## Other rules
 - A name is one file name, which can't start with a dash. Inputs and outputs are regular files, and
@@ -34,14 +39,24 @@
 - A build's waiters are the callers that want the same file. One with another command or other inputs
   takes its turn at the name, and gets its own outcome.
 - An output follows every input of each call in its build, to any depth, even of one that exits with 1.
-  I get the newest finished file whose followed inputs are all the same, or else a new one.
+  I get the newest finished file whose followed inputs are all the same, and whose place no fresh file
+  has taken, or else a new one.
+- `--fresh` runs the command even if a file fits, for that one output. It's only an option as the first
+  word, before an ordinary call, and doesn't count in whether two calls want the same file.
+- A fresh file takes the place of the one that fitted when its build started. It has a new path, and the
+  earlier file stays where it is, with its `--inputs`. No output that was made from that is built again.
+- A fresh file counts from the moment that it's in the store, even if its builder is then killed or
+  can't sync the folder. If it's removed, or it or its record is lost, the earlier file is given out again.
 - A file in a build's scratch folder isn't followed by that build, or by those around it. A link there
   counts as the file that it leads to, but a hard link is a scratch file. A build inside that one does
   follow the file.
+- If a link in the scratch folder leads to another link elsewhere, that second link is still followed.
+- If the command fails and an input has changed too, listed or followed, I get the command's error.
 - A call that exits with 1 looks at its inputs again. If one has changed, the build around it fails too,
   even if that edit is then undone.
-- A call that can't report its inputs to its build exits with 2. A build that can't read a report fails,
-  and so do those around it.
+- A call that can't report its inputs to its build exits with 2. If the build that it ran or waited for
+  had failed, it prints that reason first, and then its own.
+- A build that can't read a report fails, and so do those around it.
 - A caller that comes while a build is being published checks the followed inputs for itself.
 - A finished file whose record of inputs is lost or damaged is treated as one that never had it.
 - `--inputs` takes any path that leads to a finished file, but not a copy of one or a hard link to it.
