@@ -58,6 +58,10 @@ fn report(exit: Exit, message: Str) -> u8 {
   io.report(exit.code, "build-once: {system.unquoted_line(message)}")
 }
 
+fn report_failure(name: Str, failure: rounds.Failure) -> u8 {
+  report(:build_failed, "{name} failed: {failure.reason}")
+}
+
 // This call would use a store other than that of `build`, which started it.
 data OtherStore { build: Build }
 
@@ -161,7 +165,11 @@ fn main() -> u8 {
 
   answer(wanted) catch e {
     return match e {
-      rounds.Failure(failure) => report(:build_failed, "{wanted.name} failed: {failure.reason}")
+      rounds.Failure(failure) => report_failure(wanted.name, failure)
+      sharing.UnreportedFailure(both) => {
+        _ = report_failure(wanted.name, both.failure)
+        report(:trouble, "{both.error}")
+      }
       waits.Circle(circle) => report(:circle, "circular wait: {circle.names.join(" -> ")}")
       OtherStore(error) => report(:trouble, "{error}")
       links.OwnDescriptor(error) => report(:trouble, "{error}")

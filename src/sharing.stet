@@ -13,6 +13,9 @@ import ./store { EditionId, Store }
 import ./waits
 import ./workshop { Report, Workshop }
 
+// The build failed, and then `error` kept this call from reporting its inputs to its own build.
+pub data UnreportedFailure { failure: rounds.Failure, error: io.Error }
+
 // This caller found the output in its place, or put it there.
 spec fn saw_published(store: Store, key: Key, id: EditionId, name: Name) -> Bool {
   Store.has_finished(store, key, id, name) returned true
@@ -59,10 +62,11 @@ pub fn obtain(store: Store, request: Request, parent: Text?) -> Path {
     every Round.wait(_) returned told { told is not some(:failed(_)) }
   }
 
-  // A waiter fails with the very error that it was told, unless it can't report to its own build.
+  // A waiter fails with the very error that it was told, even if it can't report to its own build.
   claim every Round.wait(_) returned told {
     if told is some(:failed(failure)) {
-      (fails rounds.Failure(own) and own == failure) or (parent is not none and fails io.Error)
+      (fails rounds.Failure(own) and own == failure)
+        or (parent is not none and fails UnreportedFailure(both) and both.failure == failure)
     }
   }
 
@@ -99,10 +103,15 @@ pub fn obtain(store: Store, request: Request, parent: Text?) -> Path {
   pass_on(workshop, Report { inputs: own })
 
   edition = share(store, request, key, parent) catch rounds.Failure(failure) {
-    pass_on(workshop, failure.reported)
+    {
+      pass_on(workshop, failure.reported)
 
-    // The failure may come from an edit, which could be undone before the outer build ends.
-    pass_on(workshop, Report { inputs: followed.changes_to(own) })
+      // The failure may come from an edit, which could be undone before the outer build ends.
+      pass_on(workshop, Report { inputs: followed.changes_to(own) })
+    } catch error {
+      fail UnreportedFailure { failure, error }
+    }
+
     fail failure
   }
 

@@ -105,6 +105,24 @@ for damage in 'rm -r "$0"' 'truncate -s 9 "$0"/*'; do
   for name in inner outer; do expect_text err "$name failed: can't read which inputs its calls had"; done
 done
 
+# A call that can't report its inputs still says why the build failed, whether it ran that or waited.
+new_project unreported
+echo "sh bundle.sh; touch asked; echo oops; $gate; exit 9" > failing.sh
+for i in 1 2; do
+  start $i outer$i -- sh -c 'echo $BUILD_ONCE_TMP/../reports >> folders; build-once inner -- sh failing.sh'
+done
+wait_for test -e asked
+wait_for callers_in_rounds 4
+while read -r folder; do rmdir "$folder"; touch "$folder"; done < folders
+touch go
+wait
+for i in 1 2; do
+  expect_same "$(sed 's|".*/reports/.*": .*|REPORT|' $i.out $i.err)" "oops
+build-once: inner failed: the command exited with 9
+build-once: REPORT
+build-once: outer$i failed: the command exited with 2"
+done
+
 # Waiters share a build even if it's out of date as soon as it ends, as its draft's folder goes.
 new_project fleeting
 echo "cd \${BUILD_ONCE_OUT%/*}; cp $PWD/schema $PWD/*.sh .; sh bundle.sh; cd $PWD; echo ran >> runs; $gate" > outer.sh
