@@ -39,6 +39,12 @@ pub fn find(store: Store, key: Key, name: Name) -> Edition? {
   none
 }
 
+// Returns a number above that of each edition that's finished by now, whether or not it fits.
+pub fn next_number(store: Store, key: Key, name: Name) -> Int {
+  newest = store.edition_ids(key).first_where(id => store.has_finished(key, id, name))
+  (newest?.number else 0) + 1
+}
+
 // Makes `draft` the newest edition. The caller has to hold the lock on its name.
 pub fn add(
   store: Store,
@@ -53,8 +59,7 @@ pub fn add(
   }
 
   record = bytes.encode(Record { name, own, followed })
-  newest = store.edition_ids(key).first_where(id => store.has_finished(key, id, name))
-  id = edition_id((newest?.number else 0) + 1, record)
+  id = edition_id(next_number(store, key, name), record)
   store.publish(draft, key, id, name, record)
   Edition { id, followed }
 }

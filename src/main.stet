@@ -37,6 +37,7 @@ claim never uses io.File.unlock except [rounds.Round.wait]
 
 const usage = """
   usage: build-once NAME [INPUT...] -- COMMAND [ARGUMENT...]
+         build-once --fresh NAME [INPUT...] -- COMMAND [ARGUMENT...]
          build-once --inputs PATH
 
   Prints the path of the file NAME, once COMMAND has written it to $BUILD_ONCE_OUT.
@@ -45,6 +46,7 @@ const usage = """
   COMMAND gets an empty scratch folder in $BUILD_ONCE_TMP, which is removed afterward.
   Outputs are kept in $BUILD_ONCE_DIR, or else in ./.build-once.
 
+  --fresh builds NAME again even if a finished file fits, and later calls get the new file.
   --inputs lists the inputs of the finished file at PATH, each as "same" or "changed".
   """
 

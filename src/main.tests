@@ -13,6 +13,7 @@ test "a wrong command line exits with 2" {
     help = run_command("--help").stdout
     expect help.starts_with("usage: build-once NAME")
     expect help.contains("--inputs PATH") and help.contains("$BUILD_ONCE_TMP")
+    expect help.contains("--fresh NAME")
   })
 }
 

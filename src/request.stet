@@ -4,7 +4,14 @@ import system
 // An output's name, which is also the name of its file.
 pub type Name = Text where is_file_name(it)
 
-pub data Request { name: Name, inputs: List<Text>, program: Text, arguments: List<Text> }
+// If it `is_fresh`, no file that's finished already will do.
+pub data Request {
+  name: Name,
+  inputs: List<Text>,
+  program: Text,
+  arguments: List<Text>,
+  is_fresh: Bool = false,
+}
 
 // Any other program is looked up in PATH.
 pub fn Request.has_program_path(self) -> Bool { @program.has('/') }
@@ -26,22 +33,28 @@ fn is_file_name(text: Str) -> Bool {
   system.FileName.of(text) is not none and not text.starts_with("-")
 }
 
-// Reads `NAME [INPUT...] -- COMMAND [ARGUMENT...]`.
+// Reads `[--fresh] NAME [INPUT...] -- COMMAND [ARGUMENT...]`.
 pub fn parse(words: [Text]) -> Request {
   // No word is dropped or moved, and the command starts at the first `--`.
   claim if succeeds {
-    words == [result.name] + result.inputs + ["--", result.program] + result.arguments
+    options: List<Text> = if result.is_fresh { ["--fresh"] } else { [] }
+    words == options + [result.name] + result.inputs + ["--", result.program] + result.arguments
       and not result.inputs.has("--")
   }
 
   dashes = words.find("--") else fail Mistake.no_command
-  name = words[..dashes].first() else fail Mistake.no_name
+
+  // With no name after it, `--fresh` is a bad name like any other that starts with a dash.
+  is_fresh = words[..dashes] is ["--fresh", _, ..]
+  start = if is_fresh { 1 } else { 0 }
+  name = words[start..dashes].first() else fail Mistake.no_name
   program = words.get(dashes + 1) else fail Mistake.no_command
   Request {
     name: Name.of(name) else fail Mistake.bad_name,
-    inputs: copy words[1..dashes],
+    inputs: copy words[start + 1..dashes],
     program,
     arguments: copy words[dashes + 2..],
+    is_fresh,
   }
 }
 
@@ -52,3 +65,13 @@ expect parse(["--", "true"]) fails Mistake.no_name
 expect parse([each("", ".", "..", "a/b", "-v"), "--", "true"]) fails Mistake.bad_name
 expect parse(["a", "true"]) fails Mistake.no_command
 expect parse(["a", "--"]) fails Mistake.no_command
+
+expect parse(["--fresh", "a", "in", "--", "true"])
+  == Request { name: "a", inputs: ["in"], program: "true", arguments: [], is_fresh: true }
+
+expect parse(["a", "--fresh", "--", "gen", "--fresh"])
+  == Request { name: "a", inputs: ["--fresh"], program: "gen", arguments: ["--fresh"] }
+
+expect parse(["--fresh", "--", "true"]) fails Mistake.bad_name
+expect parse(["--fresh", each("--fresh", "--inputs"), "a", "--", "true"]) fails Mistake.bad_name
+expect parse(["--fresh", each("a", "--", "--help")]) fails Mistake.no_command

@@ -127,24 +127,28 @@ fn share(store: Store, request: Request, key: Key, parent: Text?) -> Edition {
   // This caller checked the edition itself, or got it from a round that vouches for it.
   claim if succeeds {
     (last editions.find(store, key, request.name) returned some(found) and found == result)
-      or (last take_part(store, request, key, parent) returned some(given) and given == result)
+      or (last take_part(store, request, key, parent, _) returned some(given) and given == result)
   }
 
   // However many rounds it's in, it builds at most once.
   claim build.attempt.calls.size <= 1
-  claim before take_part(used, asked, _, outer) {
+  claim before take_part(used, asked, _, outer, _) {
     identical(used, store) and asked == request and outer == parent
   }
 
+  // A fresh call is like any other, except that it won't take an edition that's finished by now.
+  min_number = if request.is_fresh { editions.next_number(store, key, request.name) } else { 0 }
   loop {
-    if editions.find(store, key, request.name) is some(edition) { return edition }
-    if take_part(store, request, key, parent) is some(edition) { return edition }
+    fitting = editions.find(store, key, request.name)
+    if fitting is some(edition) and edition.id.number >= min_number { return edition }
+    if take_part(store, request, key, parent, min_number) is some(edition) { return edition }
   }
 }
 
 // Waits or builds in one round. Returns none if the edition's followed inputs may have been checked
-// before this caller came, and edited in between.
-fn take_part(store: Store, request: Request, key: Key, parent: Text?) -> Edition? {
+// before this caller came, and edited in between. That covers any edition that was finished by
+// then.
+fn take_part(store: Store, request: Request, key: Key, parent: Text?, min_number: Int) -> Edition? {
   // The edition has been published, as this caller saw for itself or was told in the round for that
   // key. It only believes a round that it joined before the seal.
   claim if succeeds and result is some(edition) {
@@ -164,7 +168,7 @@ fn take_part(store: Store, request: Request, key: Key, parent: Text?) -> Edition
   // A call from a build has its wait on record when it starts to wait for a builder, and for its
   // turn at the name. It still does when it ends the round, after which it waits for no build.
   claim before Round.wait(round) { is_on_record(round, request, parent) and is_record_intact() }
-  claim before lead(_, _, round, _) { is_on_record(round, request, parent) }
+  claim before lead(_, _, round, _, _) { is_on_record(round, request, parent) }
   claim before Store.lock_name(_, _) { is_record_intact() }
   claim before Round.end(round, _, _) { is_on_record(round, request, parent) }
 
@@ -173,7 +177,7 @@ fn take_part(store: Store, request: Request, key: Key, parent: Text?) -> Edition
   claim before build.attempt(_, _, _, _, _) { last Round.wait returned none }
 
   round = rounds.join(store, key, parent.map(waiter => Wait { waiter, wanted: request.name }))
-  told = round.wait() else return edition_of(lead(store, request, round, parent))
+  told = round.wait() else return edition_of(lead(store, request, round, parent, min_number))
   match told {
     :built(edition) if not round.is_late => edition
     :built(_) | :found(_) => none
@@ -191,7 +195,7 @@ fn edition_of(outcome: Outcome) -> Edition {
   }
 }
 
-fn lead(store: Store, request: Request, round: Round, parent: Text?) -> Outcome {
+fn lead(store: Store, request: Request, round: Round, parent: Text?, min_number: Int) -> Outcome {
   // The last look for a finished file comes after the name is locked, and the build borrows that
   // same lock, so it's still open when the file is published.
   claim Store.lock_name.calls.size <= 1
@@ -207,7 +211,8 @@ fn lead(store: Store, request: Request, round: Round, parent: Text?) -> Outcome 
     published == round.key
       and name == request.name
       and after Store.lock_name(_, _) returned _ {
-        last editions.find(store, round.key, name) returned none
+        last editions.find(store, round.key, name) returned found
+          and if found is some(earlier) { earlier.id.number < min_number }
       }
   }
 
@@ -227,7 +232,8 @@ fn lead(store: Store, request: Request, round: Round, parent: Text?) -> Outcome 
   store.discard_drafts(request.name)
 
   // An earlier builder may have published it since this caller looked.
-  outcome: Outcome = if editions.find(store, round.key, request.name) is some(edition) {
+  fitting = editions.find(store, round.key, request.name)
+  outcome: Outcome = if fitting is some(edition) and edition.id.number >= min_number {
     :found(edition)
   } else {
     build.attempt(store, request, round, turn, parent)

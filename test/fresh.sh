@@ -1,0 +1,87 @@
+#!/bin/sh
+# Asking for a fresh build.
+set -eu
+. "$(dirname "$0")/helpers.sh"
+
+# new_flavored NAME: a new project, whose client also depends on the file flavor, which no call lists.
+new_flavored() {
+  new_project "$1"
+  echo s > schema
+  echo 1 > flavor
+  echo 'echo client >> runs; [ ! -e broken ] || exit 7; echo $(cat schema)$(cat flavor) > "$BUILD_ONCE_OUT"' > client.sh
+  sed -i 's/echo ran/echo bundle/' bundle.sh
+}
+
+# client [--fresh], bundle [--fresh]: the contents of that output.
+client() { cat "$(build-once "$@" client schema -- sh client.sh)"; }
+bundle() { cat "$(build-once "$@" bundle -- sh bundle.sh)"; }
+
+expect_runs() { expect_same "$(echo $(cat runs))" "$1"; }
+
+# Later calls get the new file, and the earlier one stays as it was.
+new_flavored again
+earlier=$(build-once client schema -- sh client.sh)
+echo 2 > flavor
+expect_same "$(client)" s1
+fresh=$(build-once --fresh client schema -- sh client.sh)
+expect_same "$(build-once client schema -- sh client.sh)" "$fresh"
+expect_same "$(cat "$earlier") $(cat "$fresh")" 's1 s2'
+expect_runs 'client client'
+for path in "$earlier" "$fresh"; do expect_inputs "$path" 'same schema'; done
+
+new_flavored first
+expect_same "$(client --fresh)" s1
+echo 2 > flavor
+expect_same "$(client --fresh)" s2
+echo 3 > flavor
+expect_same "$(client)" s2
+expect_runs 'client client'
+
+new_flavored failing
+expect_same "$(client)" s1
+echo 2 > flavor
+touch broken
+expect_exit 1 build-once --fresh client schema -- sh client.sh
+expect_same "$(cat out err)" 'build-once: client failed: the command exited with 7'
+expect_same "$(client)" s1
+expect_runs 'client client'
+
+new_flavored spoiled
+echo junk >> "$(build-once client schema -- sh client.sh)"
+expect_same "$(client --fresh) $(client)" 's1 s1'
+
+# The calls in its command reuse files, and the new file follows their inputs.
+new_flavored outer
+expect_same "$(bundle)" s1
+echo 2 > flavor
+expect_same "$(bundle --fresh)" s1
+echo t > schema
+expect_same "$(bundle)" t2
+expect_runs 'bundle client bundle bundle client'
+
+# An output that was made from the earlier file isn't built again.
+new_flavored inner
+expect_same "$(bundle)" s1
+echo 2 > flavor
+expect_same "$(client --fresh) $(bundle) $(bundle --fresh)" 's2 s1 s2'
+expect_runs 'bundle client client bundle'
+
+# A fresh call from a build is followed like any other, and can't close a circle.
+new_flavored nested
+expect_same "$(client)" s1
+sed -i 's/build-once/build-once --fresh/' bundle.sh
+echo 2 > flavor
+expect_same "$(bundle) $(bundle)" 's2 s2'
+echo t > schema
+expect_same "$(bundle)" t2
+expect_runs 'client bundle client bundle client'
+echo 'build-once --fresh bundle -- sh bundle.sh' > bundle.sh
+expect_exit 1 sh bundle.sh
+expect_text err 'circular wait: bundle -> bundle'
+
+# It's only an option as the first word, before an ordinary call.
+new_case words
+expect_exit 1 build-once --fresh a -- sh -c 'echo "got-$0-$1"; exit 5' x --fresh
+expect_text err got-x---fresh
+expect_exit 2 build-once --fresh -- true
+expect_text err "the output's name has to be a file name"
