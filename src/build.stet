@@ -11,7 +11,7 @@ import ./lookout { Lookout }
 import ./recipe
 import ./request { Request }
 import ./rounds { Failure, Outcome, Round }
-import ./store { Store }
+import ./store { EditionId, Store }
 import ./tail { Tail }
 import ./workshop { Report, Workshop }
 
@@ -27,12 +27,14 @@ Problem is Shown {
 }
 
 // `turn` is the lock on the output's name, and `parent` names the build that this one is inside.
+// `replaces` is the edition whose place the new one takes.
 pub fn attempt(
   store: Store,
   request: Request,
   round: Round,
   turn: io.File,
   parent: Text?,
+  replaces: EditionId?,
 ) -> Outcome {
   claim if result is :built(made) {
     Store.publish(store, _, round.key, made.id, request.name, _) returned _
@@ -49,7 +51,16 @@ pub fn attempt(
   claim after command.run(_, _, _, _, _, _) returned _ { Workshop.gather returned _ }
 
   var printed = Tail.new(max_shared_bytes), reported = Report {}
-  edition = make(store, request, round, turn, parent, edit printed, edit reported) catch e {
+  edition = make(
+    store,
+    request,
+    round,
+    turn,
+    parent,
+    replaces,
+    edit printed,
+    edit reported,
+  ) catch e {
     return :failed(Failure { reason: "{e}", printed: printed.bytes(), reported })
   }
 
@@ -63,6 +74,7 @@ fn make(
   round: Round,
   turn: io.File,
   parent: Text?,
+  replaces: EditionId?,
   edit printed: Tail,
   edit reported: Report,
 ) -> Edition {
@@ -190,7 +202,7 @@ fn make(
   }
 
   own = before.map(seen => seen.contents)
-  editions.add(store, draft, round.key, request.name, own, reported.inputs)
+  editions.add(store, draft, round.key, request.name, own, reported.inputs, replaces)
 }
 
 fn changed(input: Str) -> Problem {

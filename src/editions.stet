@@ -9,7 +9,15 @@ import ./recipe { Key }
 import ./request { Name }
 import ./store { EditionId, Store, edition_id, place_of }
 
-pub data Record { name: Text, own: List<Contents>, followed: List<Followed> = [] }
+// A fresh edition `replaces` the one that fitted, which stays where it is but isn't given out
+// again.
+pub data Record {
+  name: Text,
+  own: List<Contents>,
+  followed: List<Followed> = [],
+  replaces: EditionId? = none,
+}
+
 Record is Bytes
 
 // A record is read as it was written.
@@ -17,7 +25,7 @@ claim every record: Record { bytes.try_decode<Record>(bytes.encode(record)) == r
 
 pub data Edition { id: EditionId, followed: List<Followed> = [] }
 
-// Returns the newest edition whose followed inputs are all the same.
+// Returns the newest edition whose followed inputs are all the same, and that hasn't been replaced.
 pub fn find(store: Store, key: Key, name: Name) -> Edition? {
   // Its file is there, and each input that its own record follows was found to be the same.
   claim if succeeds and result is some(edition) {
@@ -27,11 +35,12 @@ pub fn find(store: Store, key: Key, name: Name) -> Edition? {
       and were_found_same(edition.followed)
   }
 
-  var checker = Checker.new()
+  var checker = Checker.new(), replaced = Set<EditionId>()
   for id in store.edition_ids(key) {
     if not store.has_finished(key, id, name) { continue }
     record = read_record(store, key, id) else continue
-    if checker.first_changed(record.followed) is none {
+    if record.replaces is some(earlier) { replaced.add(earlier) }
+    if not replaced.has(id) and checker.first_changed(record.followed) is none {
       return Edition { id, followed: record.followed }
     }
   }
@@ -53,12 +62,13 @@ pub fn add(
   name: Name,
   own: [Contents],
   followed: [Followed],
+  replaces: EditionId?,
 ) -> Edition {
   claim before Store.publish(record: saved) {
     bytes.try_decode<Record>(saved) is some(kept) and kept.own == own and kept.followed == followed
   }
 
-  record = bytes.encode(Record { name, own, followed })
+  record = bytes.encode(Record { name, own, followed, replaces })
   id = edition_id(next_number(store, key, name), record)
   store.publish(draft, key, id, name, record)
   Edition { id, followed }

@@ -107,7 +107,7 @@ test "whatever fails, nobody gets another version, and no file that was given ou
 type Source = left | right
 
 // `bundle` asks for the outputs that were chosen last, though that choice isn't an input.
-type Step = write(Source, Bool) | choose(left: Bool, right: Bool) | ask
+type Step = write(Source, Bool) | choose(left: Bool, right: Bool) | ask(is_fresh: Bool)
 type Steps = List<Step> where it.size <= 40
 
 data Finished { path: Text, versions: List<(Source, Text)> }
@@ -122,23 +122,26 @@ test "I get the newest file that fits, or else a new one, as a plain list says" 
       write_file("{source.name}.steps", "copy:{source.name}")
     }
 
-    var chosen: List<Source> = [:left], model = List<Finished>()
+    var chosen: List<Source> = [:left], model = List<Finished>(), replaced = Set<Text>()
     for step in steps {
       match step {
         :write(source, version) => write_file(source.name, "{version}")
         :choose(left, right) =>
           chosen = Source.all.filter(source => if source is :left { left } else { right })
-        :ask => {
+        :ask(is_fresh) => {
           needs = chosen.map(source => "need:{source.name}").join(" ")
           write_file("bundle.steps", "write: {needs}")
-          path = path_of(run_command("site -- steps mark:x need:bundle"))
+          option = if is_fresh { "--fresh " } else { "" }
+          path = path_of(run_command("{option}site -- steps mark:x need:bundle"))
           fitting = model.filter(
-            file => file.versions.all(((source, version)) => version_of(source) == version)
+            file => not replaced.has(file.path)
+              and file.versions.all(((source, version)) => version_of(source) == version)
           )
-          if fitting.last() is some(newest) {
+          if not is_fresh and fitting.last() is some(newest) {
             expect path == newest.path
           } else {
             expect model.all(file => file.path != path)
+            if fitting.last() is some(earlier) { replaced.add(earlier.path) }
             model.push(Finished {
               path,
               versions: chosen.map(source => (source, version_of(source))),

@@ -55,7 +55,7 @@ pub fn obtain(store: Store, request: Request, parent: Text?) -> Path {
 
   // It gets no path if its own build failed, or if it's told that another's did.
   claim if succeeds {
-    every build.attempt(_, _, _, _, _) returned own { own is :built(_) }
+    every build.attempt(_, _, _, _, _, _) returned own { own is :built(_) }
   }
 
   claim if succeeds {
@@ -174,7 +174,7 @@ fn take_part(store: Store, request: Request, key: Key, parent: Text?, min_number
 
   // A caller builds at most once, and only if its round turned out to have no outcome.
   claim build.attempt.calls.size <= 1
-  claim before build.attempt(_, _, _, _, _) { last Round.wait returned none }
+  claim before build.attempt(_, _, _, _, _, _) { last Round.wait returned none }
 
   round = rounds.join(store, key, parent.map(waiter => Wait { waiter, wanted: request.name }))
   told = round.wait() else return edition_of(lead(store, request, round, parent, min_number))
@@ -199,7 +199,7 @@ fn lead(store: Store, request: Request, round: Round, parent: Text?, min_number:
   // The last look for a finished file comes after the name is locked, and the build borrows that
   // same lock, so it's still open when the file is published.
   claim Store.lock_name.calls.size <= 1
-  claim before build.attempt(_, built, led, turn, _) {
+  claim before build.attempt(_, built, led, turn, _, _) {
     built == request
       and led.key == round.key
       and any Store.lock_name(owner, name) returned held {
@@ -236,7 +236,7 @@ fn lead(store: Store, request: Request, round: Round, parent: Text?, min_number:
   outcome: Outcome = if fitting is some(edition) and edition.id.number >= min_number {
     :found(edition)
   } else {
-    build.attempt(store, request, round, turn, parent)
+    build.attempt(store, request, round, turn, parent, fitting?.id)
   }
 
   // The drafts go first, since they may have filled the disk.

@@ -66,6 +66,24 @@ echo 2 > flavor
 expect_same "$(client --fresh) $(bundle) $(bundle --fresh)" 's2 s1 s2'
 expect_runs 'bundle client client bundle'
 
+# The earlier file doesn't come back when the new one, which follows more, goes out of date.
+new_flavored replaced
+echo 'echo old > "$BUILD_ONCE_OUT"' > gen.sh
+expect_same "$(made gen)" old
+cp bundle.sh gen.sh
+for _ in 1 2; do expect_same "$(cat "$(build-once --fresh gen -- sh gen.sh)")" s1; done
+echo t > schema
+expect_same "$(made gen)" t1
+
+# A file for another version of a followed input does.
+new_flavored versions
+expect_same "$(bundle)" s1
+echo t > schema
+expect_same "$(bundle) $(bundle --fresh)" 't1 t1'
+echo s > schema
+expect_same "$(bundle)" s1
+expect_runs 'bundle client bundle client bundle'
+
 # A fresh call from a build is followed like any other, and can't close a circle.
 new_flavored nested
 expect_same "$(client)" s1
