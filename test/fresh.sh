@@ -97,6 +97,25 @@ echo 'build-once --fresh bundle -- sh bundle.sh' > bundle.sh
 expect_exit 1 sh bundle.sh
 expect_text err 'circular wait: bundle -> bundle'
 
+# One waiter replaces a killed fresh builder. Until it has finished, plain calls get the earlier file.
+new_case killed
+set -- a -- sh -c "echo ran >> runs; wc -l < runs > \$BUILD_ONCE_OUT; $gate"
+touch go
+earlier=$(build-once "$@")
+rm go
+build-once --fresh "$@" &
+builder=$!
+wait_for awk 'END { exit NR < 2 }' runs
+for i in $(seq 10); do start $i --fresh "$@"; done
+wait_for callers_in_rounds 11
+kill -KILL $builder
+wait_for awk 'END { exit NR < 3 }' runs
+expect_same "$(build-once "$@") $(cat "$earlier")" "$earlier 1"
+touch go
+wait
+expect_same "$(sort -u ./*.code) $(sort -u ./*.out)" "0 $(build-once "$@")"
+expect_same "$(cat "$(cat 1.out)") $(wc -l < runs)" '3 3'
+
 # It's only an option as the first word, before an ordinary call.
 new_case words
 expect_exit 1 build-once --fresh a -- sh -c 'echo "got-$0-$1"; exit 5' x --fresh

@@ -1,0 +1,110 @@
+// Fresh builds, among other callers, kills and faults.
+import sim
+import tasks
+import server/scenarios { CommandResult, read_file, run_command, start_command, wait }
+import ./scene { marks, received, with_tool }
+
+with scenarios
+
+// Its file has an x for each time that the command has run.
+const counting = "a -- steps mark:x copy:marks"
+
+const max_operations = 300
+
+test "fresh calls that come together share one outcome" (_seed: sim.Seed, is_broken: Bool) {
+  with_tool(() => {
+    call = "{counting} sleep:3" + if is_broken { " exit-if-marked:xx" } else { "" }
+    earlier = run_command(call)
+    sim.set_max_delay(100ms)
+    results = simulate(only: [], () => tasks.map_index(3, _ => run_command("--fresh {call}")))
+    expect results.all(result => result == results[0])
+    if is_broken {
+      expect results[0] == CommandResult {
+        exit_code: 1,
+        stderr: "build-once: a failed: the command exited with 9\n",
+      }
+
+      expect run_command(call) == earlier
+    } else {
+      expect received(results[0]) == "xx" and run_command(call) == results[0]
+    }
+
+    expect received(earlier) == "x" and marks() == "xx"
+  })
+}
+
+test "if no file fits, a fresh call and a plain one share a build, whichever comes first" {
+  with_tool(() => {
+    call = "{counting} sleep:3"
+    (first, second) = each(("--fresh ", ""), ("", "--fresh "))
+    builder = start_command("{first}{call}")
+    wait(1s)
+    waiter = run_command("{second}{call}")
+    expect builder.wait_for_exit(1m) == 0 and builder.stdout() == waiter.stdout and marks() == "x"
+  })
+}
+
+test "a plain call gets the earlier file at once during a fresh build" {
+  with_tool(() => {
+    call = "{counting} sleep:3"
+    earlier = run_command(call)
+    builder = start_command("--fresh {call}")
+    wait(1s)
+    expect run_command(call) == earlier and builder.exit_code() is none
+  })
+}
+
+test "however far a build has got, a fresh call doesn't get a file that was finished before it" {
+  set_time_limit(120s)
+  with_tool(() => {
+    operation = each(1..=max_operations)
+    is_killed = each(false, true)
+    builder = start_command(counting)
+    (_, started) = sim.pause_at_file_operation(
+      operation,
+      1m,
+      () => builder.wait_for_exit(1m),
+      _ => {
+        // A plain call only ends now if a file is finished.
+        plain = start_command(counting)
+        wait(200ms)
+        finished = plain.stdout()
+        fresh = start_command("--fresh {counting}")
+        wait(200ms)
+        if is_killed { builder.signal(:kill) }
+        (finished, fresh)
+      },
+    )
+
+    (finished, fresh) = started else return
+    expect operation < max_operations  // So no operation was left out.
+    expect fresh.wait_for_exit(1m) == 0 and fresh.stdout() != finished
+  })
+}
+
+test "whenever a fresh build is killed, I still have a file, and later fresh calls share a build" {
+  set_time_limit(120s)
+  with_tool(() => {
+    call = "{counting} nap:100"
+    earlier = run_command(call)
+    operation = each(1..=max_operations)
+    builder = start_command("--fresh {call}")
+    (_, killed) = sim.pause_at_file_operation(
+      operation,
+      1m,
+      () => builder.wait_for_exit(1m),
+      _ => builder.signal(:kill),
+    )
+
+    if killed is none { return }
+    expect operation < max_operations
+
+    runs = marks()
+    kept = run_command(call)
+    expect marks() == runs and (kept == earlier or received(kept) == "xx")
+
+    results = tasks.map_index(2, _ => run_command("--fresh {call}"))
+    expect received(results[0]) == "{runs}x" and results[1] == results[0]
+    expect received(earlier) == "x"
+  })
+}
