@@ -45,8 +45,10 @@
   word, before an ordinary call, and doesn't count in whether two calls want the same file.
 - A fresh file takes the place of the one that fitted when its build started. It has a new path, and the
   earlier file stays where it is, with its `--inputs`. No output that was made from that is built again.
-- A fresh file counts from the moment that it's in the store, even if its builder is then killed or
-  can't sync the folder. If it's removed, or it or its record is lost, the earlier file is given out again.
+- A fresh file counts from the moment that it's in the store, even if its builder is then killed. If
+  it's removed, or it or its record is lost, the earlier file is given out again.
+- If the disk fails just after a fresh file has taken another's place, the build fails and removes the new
+  record, so that I get the earlier file. If it can't, it warns, and the new file counts.
 - A file in a build's scratch folder isn't followed by that build, or by those around it. A link there
   counts as the file that it leads to, but a hard link is a scratch file. A build inside that one does
   follow the file.

@@ -70,8 +70,20 @@ pub fn add(
 
   record = bytes.encode(Record { name, own, followed, replaces })
   id = edition_id(next_number(store, key, name), record)
-  store.publish(draft, key, id, name, record)
+  store.publish(draft, key, id, name, record) catch e {
+    // The file has arrived if only the last sync failed, but a failed build replaces nothing.
+    if replaces is not none { withdraw(store, key, id) }
+    fail e
+  }
+
   Edition { id, followed }
+}
+
+// Its file stays, since another caller may have been given the path.
+fn withdraw(store: Store, key: Key, id: EditionId) {
+  io.remove(store.record_file(key, id)) catch e {
+    Log.line("build-once: can't withdraw the new file: {e}")
+  }
 }
 
 // Returns none unless `path` leads to a finished file. That may be in any store.

@@ -108,3 +108,40 @@ test "whenever a fresh build is killed, I still have a file, and later fresh cal
     expect received(earlier) == "x"
   })
 }
+
+// A call that gave no path may have been killed, or unable to print, after its build had succeeded.
+fn may_have_published(call: CommandResult) -> Bool {
+  match call.exit_code {
+    1 => call.stderr.contains("can't withdraw the new file")
+    2 => call.stderr.contains("standard output")
+    else => true
+  }
+}
+
+test "whatever fails in a fresh build, I keep the earlier file unless I have the whole new one" {
+  set_time_limit(120s)
+  with_tool(() => {
+    is_broken = each(false, true)
+    call = "{counting} say:ran" + if is_broken { " exit-if-marked:xx" } else { "" }
+    earlier = run_command(call)
+    fresh = simulate(() => run_command("--fresh {call}"))
+
+    for _ in 0..2 {
+      later = run_command(call)
+      expect later.exit_code == 0 and later.stderr == ""
+      if fresh.exit_code == 0 {
+        expect not is_broken and later.stdout == fresh.stdout and received(later) == "xx"
+      } else if later.stdout != earlier.stdout {
+        expect not is_broken and may_have_published(fresh)
+
+        // As in build.tests, the power may be cut as a later call ends, and take the new file away.
+        match received(later) {
+          some(contents) => expect contents == "xx"
+          none => expect run_command(call).stdout == earlier.stdout
+        }
+      }
+    }
+
+    expect received(earlier) == "x"
+  })
+}
