@@ -150,6 +150,9 @@ fn make(
       and were_found_same(kept)
   }
 
+  // A caller that joined before the seal can count on the file being finished after it came.
+  claim before Store.publish(_, _, _, _, _, _) { Round.seal returned _ }
+
   claim if succeeds {
     Store.publish(store, _, round.key, result.id, request.name, _) returned _
   }

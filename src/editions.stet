@@ -25,6 +25,22 @@ claim every record: Record { bytes.try_decode<Record>(bytes.encode(record)) == r
 
 pub data Edition { id: EditionId, followed: List<Followed> = [] }
 
+// A record only replaces an edition if its own file was found.
+spec fn was_found_replaced(store: Store, key: Key, id: EditionId, name: Name) -> Bool {
+  any read_record(_, _, newer) returned some(record) {
+    record.replaces == id and Store.has_finished(store, key, newer, name) returned true
+  }
+}
+
+spec fn was_ruled_out(store: Store, key: Key, id: EditionId, name: Name) -> Bool {
+  Store.has_finished(store, key, id, name) returned false
+    or read_record(store, key, id) returned none
+    or was_found_replaced(store, key, id, name)
+    or any read_record(_, _, own) returned some(record) {
+      own == id and Checker.first_changed(_, record.followed) returned some(_)
+    }
+}
+
 // Returns the newest edition whose followed inputs are all the same, and that hasn't been replaced.
 pub fn find(store: Store, key: Key, name: Name) -> Edition? {
   // Its file is there, and each input that its own record follows was found to be the same.
@@ -35,8 +51,18 @@ pub fn find(store: Store, key: Key, name: Name) -> Edition? {
       and were_found_same(edition.followed)
   }
 
+  // Nothing that a failed or killed build left behind hides an edition that fits.
+  claim if succeeds and result is none {
+    last Store.edition_ids(store, key) returned ids
+      and every id in ids { was_ruled_out(store, key, id, name) }
+  }
+
   var checker = Checker.new(), replaced = Set<EditionId>()
-  for id in store.edition_ids(key) {
+  listed = store.edition_ids(key)
+  for at, id in listed {
+    invariant every gone in replaced { was_found_replaced(store, key, gone, name) }
+    invariant every passed in listed[..at] { was_ruled_out(store, key, passed, name) }
+
     if not store.has_finished(key, id, name) { continue }
     record = read_record(store, key, id) else continue
     if record.replaces is some(earlier) { replaced.add(earlier) }
@@ -50,6 +76,12 @@ pub fn find(store: Store, key: Key, name: Name) -> Edition? {
 
 // Returns a number above that of each edition that's finished by now, whether or not it fits.
 pub fn next_number(store: Store, key: Key, name: Name) -> Int {
+  claim if succeeds {
+    last Store.edition_ids(store, key) returned ids and every id in ids {
+      id.number < result or Store.has_finished(store, key, id, name) returned false
+    }
+  }
+
   newest = store.edition_ids(key).first_where(id => store.has_finished(key, id, name))
   (newest?.number else 0) + 1
 }
@@ -65,7 +97,15 @@ pub fn add(
   replaces: EditionId?,
 ) -> Edition {
   claim before Store.publish(record: saved) {
-    bytes.try_decode<Record>(saved) is some(kept) and kept.own == own and kept.followed == followed
+    bytes.try_decode<Record>(saved) is some(kept)
+      and kept.own == own
+      and kept.followed == followed
+      and kept.replaces == replaces
+  }
+
+  // The only record that it removes is that of the edition that it failed to publish.
+  claim before io.remove(path, _) {
+    any Store.publish(id: own_id) failed _ { identical(path, store.record_file(key, own_id)) }
   }
 
   record = bytes.encode(Record { name, own, followed, replaces })

@@ -130,6 +130,30 @@ fn share(store: Store, request: Request, key: Key, parent: Text?) -> Edition {
       or (last take_part(store, request, key, parent, _) returned some(given) and given == result)
   }
 
+  // A fresh call's edition is newer than all that were finished at some point in this call, or else
+  // it was built in a round that hadn't been sealed when this caller joined.
+  claim if succeeds and request.is_fresh {
+    (any editions.next_number(used, counted, name) returned next {
+      identical(used, store)
+        and counted == key
+        and name == request.name
+        and result.id.number >= next
+    })
+      or any Round.wait(round) returned some(:built(told)) {
+        round.key == key and not round.is_late and told == result
+      }
+  }
+
+  // Any other call only builds if no edition fits.
+  claim before build.attempt(_, _, _, _, _, _) {
+    request.is_fresh or last editions.find(store, key, request.name) returned none
+  }
+
+  // A failure that it's told of is its own.
+  claim every Round.wait(_) returned told {
+    if told is some(:failed(failure)) { fails rounds.Failure(own) and own == failure }
+  }
+
   // However many rounds it's in, it builds at most once.
   claim build.attempt.calls.size <= 1
   claim before take_part(used, asked, _, outer, _) {
@@ -216,7 +240,12 @@ fn lead(store: Store, request: Request, round: Round, parent: Text?, min_number:
       }
   }
 
-  // Nor is it unlocked, or changed to a shared lock.
+  // The new edition replaces the one that fitted at that look, and no other.
+  claim before editions.add(replaces: replaced) {
+    last editions.find(store, round.key, request.name) returned found and replaced == found?.id
+  }
+
+  // The name isn't unlocked, or changed to a shared lock.
   claim never uses FileControl.flock except [Store.lock_name, Store.lock]
 
   // A build is never told where its output will end up, so it can't write a part of it there.

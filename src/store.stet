@@ -148,6 +148,12 @@ fn parse_edition_id(file_name: Str) -> EditionId? {
 
 // The newest comes first. One whose builder was killed may have no file.
 pub fn Store.edition_ids(self, key: Key) -> List<EditionId> {
+  claim if succeeds {
+    every i in 0..result.size {
+      result[i].number >= 0 and every j in i..result.size { result[j].number <= result[i].number }
+    }
+  }
+
   names = io.list_names("{@root}/done/{key}") catch io.Error { reason: :missing, .. } { return [] }
   names.filter_map(name => parse_edition_id(name)).sorted_by(id => id.number).reversed()
 }
