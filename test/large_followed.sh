@@ -18,7 +18,11 @@ expect_followed() {
     path=$(build-once top -- sh chain "$1" "$2")
     expect_same "$(cat "$path")" $byte
   done
-  expect_same "$(build-once --inputs "$path" | grep -c '^same ')" "$4"
+  fresh=$(build-once --fresh top -- sh chain "$1" "$2")
+  [ "$fresh" != "$path" ] || fail "--fresh gave the earlier file"
+  for file in "$path" "$fresh"; do
+    expect_same "$(build-once --inputs "$file" | grep -c '^same ')" "$4"
+  done
 }
 
 truncate -s 100M big
