@@ -22,6 +22,11 @@ claim never uses waits.write except [waits.record]
 claim never uses waits.forget_round except [rounds.clear_away]
 claim never uses rounds.clear_away except [rounds.join, rounds.Round.end]
 
+// The store may have the user's files in it, so only one function removes a tree. Its claim says
+// which.
+claim never uses io.remove_tree except [store.remove_by_force]
+claim never uses store.remove_by_force except [Store.discard_drafts]
+
 // No store is made or used but the one that `answer` has checked.
 claim never uses Store.open except [answer]
 

@@ -237,6 +237,11 @@ pub fn Store.names_with_drafts(self) -> List<Name> {
 
 // A draft that can't be removed only wastes space, which is no reason to fail a build.
 pub fn Store.discard_drafts(self, name: Name) {
+  // The only trees that it removes are folders with one of this program's IDs.
+  claim before remove_by_force(top) {
+    any is_id(id) returned true { identical(top, @work_folder(name, id)) }
+  }
+
   remove_by_force("{@root}/work/{name}") catch e {
     Log.line("build-once: can't remove a draft: {e}")
   }

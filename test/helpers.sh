@@ -70,3 +70,19 @@ start() {
 callers_in_rounds() {
   [ "$(ls -l /proc/[0-9]*/fd 2> /dev/null | grep -cF "$(pwd -P)/.build-once/rounds/")" = "$1" ]
 }
+
+kinds='file unreadable locked pipe folder link_out link_to_nothing link_to_itself'
+
+# plant KIND PATH: makes a file that isn't the tool's. A locked one is a link to the file held.
+plant() {
+  case $1 in
+    file) printf '\377\n' > "$2" ;;
+    unreadable) echo mine > "$2"; chmod 0 "$2" ;;
+    locked) ln held "$2" ;;
+    pipe) mkfifo "$2" ;;
+    folder) mkdir -p "$2/builder" ;;
+    link_out) ln -s / "$2" ;;
+    link_to_nothing) ln -s nothing "$2" ;;
+    link_to_itself) ln -s "./${2##*/}" "$2" ;;
+  esac
+}

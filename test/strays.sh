@@ -23,20 +23,6 @@ answers() {
 
 fresh_store() { rm -rf .build-once; build-once finished -- sh -c "$write" > /dev/null 2>&1; }
 
-# plant KIND PATH
-plant() {
-  case $1 in
-    file) printf '\377\n' > "$2" ;;
-    unreadable) touch "$2"; chmod 0 "$2" ;;
-    locked) ln held "$2" ;;
-    pipe) mkfifo "$2" ;;
-    folder) mkdir -p "$2/builder" ;;
-    link_out) ln -s / "$2" ;;
-    link_to_nothing) ln -s nothing "$2" ;;
-    link_to_itself) ln -s "./${2##*/}" "$2" ;;
-  esac
-}
-
 new_case kinds
 exec 9> held
 flock 9
@@ -47,7 +33,7 @@ expect_text expected 'circular wait: b -> a -> b'
 # Some names are close to the tool's own, as a backup's or a file manager's are.
 key=$(echo .build-once/done/*/*/inner | cut -d / -f 3)
 id=$(printf %032d 0)
-for kind in file unreadable locked pipe folder link_out link_to_nothing link_to_itself; do
+for kind in $kinds; do
   for folders in . done work rounds names waits 'work names'; do
     fresh_store
     for folder in $folders; do
