@@ -26,6 +26,8 @@
 10. The tool never changes or replaces a file whose path it has given out.
 11. With `--fresh`, I never get a file that was finished before my call began.
 12. A fresh build that fails or is killed never costs me the earlier file.
+13. The tool never removes or changes a file of mine, outside a scratch folder or the names that
+    README.md lists.
 
 ## Other rules
 - A name is one file name, which can't start with a dash. Inputs and outputs are regular files, and
@@ -84,7 +86,9 @@
   whatever its BUILD_ONCE_DIR says. Any path that leads to the build's store will do.
 - A call is part of the build that started it, whatever its variables say. Any other call is part of
   the build that BUILD_ONCE_PARENT names, if that's going on in the store that it uses.
-- A file that the tool didn't make, directly in the store or in one of its top folders, changes no
-  answer and is left alone, unless the tool needs its name.
+- A file that the tool didn't make, in the store, one of its top folders or work/NAME, changes no answer
+  unless the tool needs its name. My own folder work/NAME stays even if it's empty.
+- A link at work/NAME is in the way, as is a folder there that can't be written. That only stops a call
+  that has to build that name, and each of its waiters then exits with 2 too.
 - If a builder can't write its outcome, as on a full disk, a waiter takes over as if it had been killed.
 - A power cut may lose a finished output, which is then built again. It never leaves a part of one.

@@ -15,7 +15,7 @@ data Relative { pid: Int, identity: Text, parent: Int }
 
 pub fn note_builder(store: Store, name: Name) {
   me = look_up(Process.pid()) else return
-  io.save(store.builder_note(name), me.identity, durable: false)
+  store.write_note(name, :builder, me.identity)
 }
 
 // Returns the build that the system shows to have started this call, whichever store that's in.
@@ -77,8 +77,9 @@ fn run_by(relative: Relative) -> Build? {
   none
 }
 
+// A file that can't be read may be the user's, which mustn't stop the calls for other names.
 fn builder_of(store: Store, name: Str) -> Text? {
-  io.read_text(store.builder_note(name)) catch io.Error { reason: :missing, .. } { return none }
+  store.read_note(name, :builder) catch io.Error { reason: :denied, .. } { return none }
 }
 
 // For a call that a server makes for a build, or one that can't see /proc.

@@ -10,7 +10,7 @@ import ./links
 import ./request { Request }
 import ./rounds
 import ./sharing
-import ./store { Build, Store }
+import ./store { Build, InTheWay, Store }
 import ./waits
 
 // The claims on the listed functions say when a file may be published or a wait recorded.
@@ -179,6 +179,7 @@ fn main() -> u8 {
       }
       waits.Circle(circle) => report(:circle, "circular wait: {circle.names.join(" -> ")}")
       OtherStore(error) => report(:trouble, "{error}")
+      InTheWay(error) => report(:trouble, "{error}")
       links.OwnDescriptor(error) => report(:trouble, "{error}")
       io.Error(error) => report(:trouble, "{error}")
       settings.Invalid(error) => report(:trouble, "{error}")

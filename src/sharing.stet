@@ -265,6 +265,7 @@ fn lead(store: Store, request: Request, round: Round, parent: Text?, min_number:
   outcome: Outcome = if fitting is some(edition) and edition.id.number >= min_number {
     :found(edition)
   } else {
+    store.make_room(request.name)
     build.attempt(store, request, round, turn, parent, fitting?.id)
   }
 

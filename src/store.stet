@@ -5,6 +5,7 @@
 //   work/NAME/ID/NAME     A draft, which a command is writing.
 //   work/NAME/builder     Says which process started that command.
 //   work/NAME/workshop    Says which ID's folder that command shares with its calls.
+//   work/NAME/keep-folder Says that the user made work/NAME, so it stays even if it's empty.
 //   rounds/KEY            The file that callers wait on, and read the outcome from.
 //   names/NAME            Locked by whoever is building that name.
 //   waits/KEY.ID          Says that a build is waiting in the round for KEY.
@@ -12,7 +13,8 @@
 //
 // Locks are taken in that order: a round's, a name's, and then the store's.
 //
-// Other programs leave files here too, so a listing only gives the names that this one made.
+// The user and other programs leave files here too, even in work/NAME. So a listing only gives the
+// names that this one made, and nothing else is removed or written to. README.md lists those names.
 import codec
 import file_details
 import io
@@ -196,7 +198,9 @@ pub fn Store.has_finished(self, key: Key, id: EditionId, name: Name) -> Bool {
 // an earlier build can't write there.
 pub fn Store.new_draft(self, name: Name) -> Path { "{@new_work_folder(name)}/{name}" }
 
-pub fn Store.work_folder(self, name: Str, id: Str) -> Path { "{@root}/work/{name}/{id}" }
+fn Store.drafts_folder(self, name: Str) -> Path { "{@root}/work/{name}" }
+
+pub fn Store.work_folder(self, name: Str, id: Str) -> Path { "{@drafts_folder(name)}/{id}" }
 
 // Returns none of them if `real_path` is anywhere else.
 pub fn Store.names_below_work(self, real_path: Str) -> List<Text> {
@@ -222,9 +226,57 @@ pub fn Store.detach(self, draft: Path, name: Name) {
   io.rename(spare, draft, durable: false)
 }
 
-pub fn Store.builder_note(self, name: Str) -> Path { "{@root}/work/{name}/builder" }
+// The small files in work/NAME. They're removed in this order.
+pub table Note | file_name: Str {
+  builder      | "builder"
+  workshop     | "workshop"
+  keep_folder  | "keep-folder"
+}
 
-pub fn Store.workshop_note(self, name: Str) -> Path { "{@root}/work/{name}/workshop" }
+// A note is no longer than an ID. It has only that or some numbers in it, or the zeros that a power
+// cut may leave.
+const note_bytes = ascii_set("0123456789abcdef \u{0}")
+
+fn Store.note_file(self, name: Str, note: Note) -> Path {
+  "{@drafts_folder(name)}/{note.file_name}"
+}
+
+pub fn Store.write_note(self, name: Name, note: Note, text: Str) {
+  io.create_new(@note_file(name, note), replacing: none).add(text)
+}
+
+// Returns none if it's missing, or if what has its name can't be a note.
+pub fn Store.read_note(self, name: Str, note: Note) -> Text? {
+  path = @note_file(name, note)
+  found = try io.stat_no_follow(path)
+  if found.kind is not :file or found.size > 2 * id_bytes { return none }
+
+  saved = io.read(path) catch io.Error { reason: :missing, .. } { return none }
+  if saved.all(byte => note_bytes.has(byte)) { saved.into_text() } else { none }
+}
+
+// Something that this program didn't make has a name that a build needs.
+pub data InTheWay { path: Text }
+
+pub InTheWay is Shown {
+  fn text(self) -> Text {
+    "\"{@path}\" is in the way, so move it, or set BUILD_ONCE_DIR to another folder"
+  }
+}
+
+// Gets ready for a build. The drafts have been discarded, so whatever is left is the user's.
+pub fn Store.make_room(self, name: Name) {
+  folder = @drafts_folder(name)
+  found = io.stat_no_follow(folder) else return
+  if found.kind is not :folder { fail InTheWay { path: folder.display() } }
+
+  for note in Note.all {
+    path = @note_file(name, note)
+    if io.stat_no_follow(path) is not none { fail InTheWay { path: path.display() } }
+  }
+
+  @write_note(name, :keep_folder, "")
+}
 
 // A builder makes its name's lock before its folder.
 pub fn Store.names_with_drafts(self) -> List<Name> {
@@ -242,10 +294,32 @@ pub fn Store.discard_drafts(self, name: Name) {
     any is_id(id) returned true { identical(top, @work_folder(name, id)) }
   }
 
-  remove_by_force("{@root}/work/{name}") catch e {
-    Log.line("build-once: can't remove a draft: {e}")
+  // The only other files that it removes were found to be notes.
+  claim never uses files except [files.read, remove_by_force, io.remove, io.remove_folder_if_empty]
+  claim before io.remove(path, _) {
+    any Store.read_note(_, _, note) returned some(_) { identical(path, @note_file(name, note)) }
+  }
+
+  {
+    folder = @drafts_folder(name)
+    if io.stat_no_follow(folder)?.kind != :folder { return }
+
+    ids = io.list(folder).filter(entry => entry.stat.kind is :folder and is_id(entry.name))
+    notes = Note.all.filter(note => @read_note(name, note) is not none)
+    for entry in ids {
+      remove_by_force(@work_folder(name, entry.name)) catch e { warn_of_draft(e) }
+    }
+
+    for note in notes { io.remove(@note_file(name, note), durable: false) }
+
+    was_made_for_drafts = ids.size + notes.size > 0 and not notes.has(:keep_folder)
+    if was_made_for_drafts { _ = io.remove_folder_if_empty(folder, durable: false) }
+  } catch e {
+    warn_of_draft(e)
   }
 }
+
+fn warn_of_draft(error: io.Error) { Log.line("build-once: can't remove a draft: {error}") }
 
 // A command may leave folders that are read-only, as when it unpacks an archive.
 fn remove_by_force(top: Path) {

@@ -28,18 +28,15 @@ pub fn Workshop.open(store: Store, name: Name, parent: Text?) -> Workshop {
     io.save("{opened.folder()}/around", "{outer.ids_around()} {outer.id}", durable: false)
   }
 
-  io.save(store.workshop_note(name), id, durable: false)
+  store.write_note(name, :workshop, id)
   opened
 }
 
 // Returns none unless `build` is going on.
 pub fn Workshop.current(store: Store, build: Text?) -> Workshop? {
   name = try build
-  Workshop { store, name, id: try read_note(store.workshop_note(name)) }
-}
-
-fn read_note(path: Path) -> Text? {
-  io.read_text(path) catch io.Error { reason: :missing, .. } { return none }
+  id = try store.read_note(name, :workshop)
+  if is_id(id) { Workshop { store, name, id } } else { none }
 }
 
 fn Workshop.folder(self) -> Path { @store.work_folder(@name, @id) }
@@ -48,12 +45,14 @@ pub fn Workshop.scratch(self) -> Path { "{@folder()}/tmp" }
 
 fn Workshop.reports(self) -> Path { "{@folder()}/reports" }
 
-fn Workshop.ids_around(self) -> Text { read_note("{@folder()}/around") else "" }
+fn Workshop.ids_around(self) -> Text {
+  io.read_text("{@folder()}/around") catch io.Error { reason: :missing, .. } { "" }
+}
 
 // Whether it's in the scratch folder of this build, or of one inside it.
 fn Workshop.is_scratch(self, real_path: Str) -> Bool {
   [name, id, "tmp", ..] = @store.names_below_work(real_path) else return false
-  id == @id or Workshop { store: @store, name, id }.ids_around().words().has(@id)
+  id == @id or (is_id(id) and Workshop { store: @store, name, id }.ids_around().words().has(@id))
 }
 
 // Returns the inputs as this build follows them. A scratch file is left out, and a way that leads

@@ -31,7 +31,7 @@ describe() {
 is_in_the_way() {
   case $1:$2 in
     folder:work/report | empty_folder:work/report | file:lock | file:names/report) false ;;
-    *:work/report/builder | *:work/report/workshop) true ;;
+    *:work/report/builder | *:work/report/workshop | *:work/report/keep-folder) true ;;
     *:work/report/*) false ;;
     *) true ;;
   esac
@@ -44,6 +44,7 @@ try() {
   echo mine > held
   mkdir -p "$(dirname "$2")" mine
   case $1 in
+    folder) mkdir "$2"; cp held "$2" ;;
     empty_folder) mkdir "$2" ;;
     link_to_folder) ln -s "$PWD/mine" "$2" ;;
     *) plant "$1" "$2" ;;
@@ -69,7 +70,7 @@ try() {
 
 id=$(printf %032d 0)
 for kind in $kinds empty_folder link_to_folder; do
-  for place in '' /notes.txt /report /tmp /builder /workshop /$id~ /old/$id; do
+  for place in '' /notes.txt /report /tmp /builder /workshop /keep-folder /$id~ /old/$id; do
     try $kind work/report$place
   done
 done
