@@ -44,11 +44,20 @@ fn steps_of(program: Str) -> List<Text> {
 // A step is a word such as `write:hello`.
 fn run_steps(steps: [Text]) -> u8 {
   out: Path = "{Env.get("BUILD_ONCE_OUT") else panic("steps only runs in a build")}"
+  var conf = "{Env.get("CONF") else ""}"
   for step in steps {
     (verb, some(value)) = step.cut(':') else panic("a step has a colon")
     match verb {
       "write" => append(out, value)
-      "copy" => append(out, io.read_text("./{value}"))
+      "copy" => append(out, io.read_text(system.any_path(value.replace("$CONF", conf))))
+      "hand-copy" => {
+        conf = scratch_file().display()
+        io.save(scratch_file(), io.read("./{value}"))
+      }
+      "hand-link" => {
+        conf = scratch_file().display()
+        file_details.make_symlink("/here/{value}", scratch_file())
+      }
       "link" => {
         io.remove("./{value}")
         file_details.make_hard_link(out, "./{value}")
@@ -59,8 +68,8 @@ fn run_steps(steps: [Text]) -> u8 {
       "nap" => _ = tasks.sleep(1ms * number(value))
       "exit" => return u8(number(value))
       "exit-if-marked" => if io.read_text("marks") == value { return 9 }
-      "need" => append(out, io.read_text(need(value) else return 1))
-      "try" => _ = need(value)
+      "need" => append(out, io.read_text(need(value, conf) else return 1))
+      "try" => _ = need(value, conf)
       else => panic("there's no such step")
     }
   }
@@ -68,13 +77,19 @@ fn run_steps(steps: [Text]) -> u8 {
   0
 }
 
+// A `hand` step makes this file, and hands its path down to inner builds as $CONF.
+fn scratch_file() -> Path {
+  "{Env.get("BUILD_ONCE_TMP") else panic("steps only runs in a build")}/conf"
+}
+
 // Asks for another output, whose steps are in the file NAME.steps, and returns its path. Any
 // inputs are listed in NAME.inputs.
-fn need(name: Str) -> Path? {
+fn need(name: Str, conf: Str) -> Path? {
   steps = io.read_text("./{name}.steps").words().map(step => "{step}")
   inputs = io.read_text("./{name}.inputs") catch io.Error { reason: :missing, .. } { "" }
-  words = "{name} {inputs} -- steps".words().map(word => "{word}")
-  call = exec.run(exec.any_program("build-once", words + steps), exec.Start { error: :inherit })
+  words = "{name} {inputs.replace("$CONF", conf)} -- steps".words().map(word => "{word}")
+  options = exec.Start { error: :inherit, env: [exec.Variable { name: "CONF", value: conf }] }
+  call = exec.run(exec.any_program("build-once", words + steps), options)
   system.any_path((try call.output_if_ok()).utf8_lossy().trim())
 }
 

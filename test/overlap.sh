@@ -63,3 +63,75 @@ wait_for test -s debug.code
 touch release.go
 wait
 expect_apps 's s'
+
+# However the way to the input goes through a scratch folder, and even if the build that has it is
+# killed, the file isn't for another build, or for a call that's in none.
+number=0
+for handing in 'cp $1.conf "$CONF"' 'ln -s "$PWD/$1.conf" "$CONF"' \
+  'cp $1.conf "$CONF"; ln -s "$CONF" $1.link; CONF=$1.link' \
+  'ln -s "$PWD/$1.conf" "$CONF"; ln -s "$CONF" $1.link; CONF=$1.link' \
+  'ln -s "$PWD" "$CONF"; CONF=$CONF/$1.conf' 'CONF=$BUILD_ONCE_TMP/../../../../../$1.conf' \
+  'ln -s "$BUILD_ONCE_TMP" $1.link; CONF=./$1.link/../../../../../$1.conf'; do
+  new_overlap way_$((number += 1)) "$handing"
+  for name in killed debug release; do echo $name > $name.conf; done
+  build-once killed app.sh -- sh app.sh killed &
+  wait_for test -e killed.has
+  kill -KILL $!
+  rm runs
+
+  touch slow
+  start_app debug
+  wait_for test -e runs
+  start_app release
+  wait_for callers_in_rounds 4
+  touch go
+  wait_for test -e release.has -a -e debug.has
+  touch debug.go
+  wait_for test -s debug.code
+  expect_same "$(cat "$(CONF=schema build-once lib lib.sh -- sh lib.sh)")" s
+  sed -i '$d' runs
+  touch release.go
+  wait
+  expect_apps 'debug release'
+done
+
+# Two builds inside one don't share either, but do share what follows that one's scratch folder.
+for handing in 'echo $1 > "$CONF"' 'CONF=$SITE_CONF'; do
+  new_overlap site_$((number += 1)) "$handing"
+  cat > site.sh <<'END'
+export SITE_CONF=$BUILD_ONCE_TMP/conf; echo site > "$SITE_CONF"
+build-once debug app.sh -- sh app.sh debug > /dev/null &
+until [ -e debug.has ]; do sleep 0.05; done
+touch release.go; r=$(build-once release app.sh -- sh app.sh release)
+touch debug.go; wait; cp "$r" "$BUILD_ONCE_OUT"
+END
+  case $handing in echo*) expected='release 2' ;; *) expected='site 1' ;; esac
+  expect_same "$(made site) $(wc -l < runs)" "$expected"
+done
+
+# A call that's in no build, and lists a path in a scratch folder, only gets the file that it built.
+# It makes no difference whose store that folder is in.
+for store in .build-once other; do
+  new_overlap "lent$store" 'echo $1 > "$CONF"; echo "$CONF" > lent'
+  start_app debug
+  wait_for test -e debug.has
+  for _ in 1 2; do
+    expect_same "$(cat "$(BUILD_ONCE_DIR=$store CONF=$(cat lent) build-once lib lib.sh -- sh lib.sh)")" debug
+  done
+  touch debug.go
+  wait
+  expect_same "$(wc -l < runs)" 3
+done
+
+# A failure still reaches a waiter from another build.
+new_overlap failing 'echo $1 > "$CONF"'
+echo 'echo oops; exit 7' >> lib.sh
+touch slow
+start_app debug
+wait_for test -e runs
+start_app release
+wait_for callers_in_rounds 4
+touch go
+wait
+expect_text release.err 'lib failed: the command exited with 7'
+expect_same "$(echo $(cat debug.code release.code runs))" '1 1 ran'
