@@ -14,7 +14,7 @@
 2. I never get an output whose inputs changed while it was built, or that was built from other
    inputs or by another command than mine.
 3. However many of us ask at once, or find an output out of date at once, the command runs once, and
-   we all get the same path.
+   we all get the same path, unless rule 14 keeps that file from some of us.
 4. If the build that I'm waiting for fails, I get its error, and I don't run it again.
 5. If the builder is killed, exactly one of its waiters takes over, and the rest share that outcome.
 6. I never wait forever in a circle: the wait that would close it is refused, and no other is.
@@ -28,6 +28,7 @@
 12. A fresh build that fails or is killed never costs me the earlier file.
 13. The tool never removes or changes a file of mine, outside a scratch folder or the names that
     README.md lists.
+14. A call never gets another call's file that follows the scratch folder of a build that it isn't within.
 
 ## Other rules
 - A name is one file name, which can't start with a dash. Inputs and outputs are regular files, and
@@ -54,6 +55,10 @@
 - A file in a build's scratch folder isn't followed by that build, or by those around it. A link there
   counts as the file that it leads to, but a hard link is a scratch file. A build inside that one does
   follow the file.
+- A file follows a scratch folder if the way to a followed input goes through it, in any store. An input
+  that the call lists itself doesn't count, since only a call that lists the same file gets that output.
+- A failure that reaches a waiter from another build brings its followed inputs, even scratch files. So a
+  build that carries on after it fails for a changed input, if that other build ends first.
 - If a link in the scratch folder leads to another link elsewhere, that second link is still followed.
 - If the command fails and an input has changed too, listed or followed, I get the command's error.
 - A call that exits with 1 looks at its inputs again. If one has changed, the build around it fails too,
@@ -88,7 +93,7 @@
   the build that BUILD_ONCE_PARENT names, if that's going on in the store that it uses.
 - A file that the tool didn't make, in the store, one of its top folders or work/NAME, changes no answer
   unless the tool needs its name. My own folder work/NAME stays even if it's empty.
-- A link at work/NAME is in the way, as is a folder there that can't be written. That only stops a call
-  that has to build that name, and each of its waiters then exits with 2 too.
+- A link at work or work/NAME is in the way, as is a work/NAME that can't be written. That only stops a
+  call that has to build, and each of its waiters then exits with 2 too.
 - If a builder can't write its outcome, as on a full disk, a waiter takes over as if it had been killed.
 - A power cut may lose a finished output, which is then built again. It never leaves a part of one.

@@ -8,6 +8,7 @@ import ./inputs { Contents }
 import ./recipe { Key }
 import ./request { Name }
 import ./store { EditionId, Store, edition_id, place_of }
+import ./workshop
 
 // A fresh edition `replaces` the one that fitted, which stays where it is but isn't given out
 // again.
@@ -16,6 +17,7 @@ pub data Record {
   own: List<Contents>,
   followed: List<Followed> = [],
   replaces: EditionId? = none,
+  lenders: List<Text>? = none,
 }
 
 Record is Bytes
@@ -23,7 +25,19 @@ Record is Bytes
 // A record is read as it was written.
 claim every record: Record { bytes.try_decode<Record>(bytes.encode(record)) == record }
 
-pub data Edition { id: EditionId, followed: List<Followed> = [] }
+// `lenders` has the ID of each workshop whose scratch folder it follows a path in. It's none if an
+// older version built it.
+pub data Edition { id: EditionId, followed: List<Followed> = [], lenders: List<Text>? = none }
+
+// Whether a call that's `within` those workshops may have it, if that call didn't build it.
+pub fn Edition.is_for(self, within: [Text]) -> Bool {
+  claim if @lenders is some(ids) {
+    result == every id in ids { within.has(id) }
+  }
+
+  lenders = @lenders else (workshop.lenders_of(@followed) catch _ { return false })
+  lenders.all(id => within.has(id))
+}
 
 // A record only replaces an edition if its own file was found.
 spec fn was_found_replaced(store: Store, key: Key, id: EditionId, name: Name) -> Bool {
@@ -39,15 +53,18 @@ spec fn was_ruled_out(store: Store, key: Key, id: EditionId, name: Name) -> Bool
     or any read_record(_, _, own) returned some(record) {
       own == id and Checker.first_changed(_, record.followed) returned some(_)
     }
+    or any Edition.is_for(lent, _) returned false { lent.id == id }
 }
 
-// Returns the newest edition whose followed inputs are all the same, and that hasn't been replaced.
-pub fn find(store: Store, key: Key, name: Name) -> Edition? {
+// Returns the newest edition whose followed inputs are all the same, that hasn't been replaced, and
+// that's for a call `within` those workshops.
+pub fn find(store: Store, key: Key, name: Name, within: [Text]) -> Edition? {
   // Its file is there, and each input that its own record follows was found to be the same.
   claim if succeeds and result is some(edition) {
     Store.has_finished(store, key, edition.id, name) returned true
       and last read_record(store, key, edition.id) returned some(record)
       and record.followed == edition.followed
+      and record.lenders == edition.lenders
       and were_found_same(edition.followed)
   }
 
@@ -66,9 +83,10 @@ pub fn find(store: Store, key: Key, name: Name) -> Edition? {
     if not store.has_finished(key, id, name) { continue }
     record = read_record(store, key, id) else continue
     if record.replaces is some(earlier) { replaced.add(earlier) }
-    if not replaced.has(id) and checker.first_changed(record.followed) is none {
-      return Edition { id, followed: record.followed }
-    }
+    if replaced.has(id) or checker.first_changed(record.followed) is not none { continue }
+
+    edition = Edition { id, followed: record.followed, lenders: record.lenders }
+    if edition.is_for(within) { return edition }
   }
 
   none
@@ -103,12 +121,24 @@ pub fn add(
       and kept.replaces == replaces
   }
 
+  // The record and the waiters both have the scratch folders that were found on the way to those.
+  claim before Store.publish(record: saved) {
+    last workshop.lenders_of(followed) returned ids
+      and bytes.try_decode<Record>(saved) is some(kept)
+      and kept.lenders == ids
+  }
+
+  claim if succeeds {
+    last workshop.lenders_of(followed) returned ids and result.lenders == ids
+  }
+
   // The only record that it removes is that of the edition that it failed to publish.
   claim before io.remove(path, _) {
     any Store.publish(id: own_id) failed _ { identical(path, store.record_file(key, own_id)) }
   }
 
-  record = bytes.encode(Record { name, own, followed, replaces })
+  lenders = workshop.lenders_of(followed)
+  record = bytes.encode(Record { name, own, followed, replaces, lenders })
   id = edition_id(next_number(store, key, name), record)
   store.publish(draft, key, id, name, record) catch e {
     // The file has arrived if only the last sync failed, but a failed build replaces nothing.
@@ -116,7 +146,7 @@ pub fn add(
     fail e
   }
 
-  Edition { id, followed }
+  Edition { id, followed, lenders }
 }
 
 // Its file stays, since another caller may have been given the path.

@@ -1,5 +1,6 @@
 import server/scenarios { read_file_bytes, remove_file, run_command, write_file }
 import ./scene { marks, path_of, received, with_tool }
+import ./workshop { Workshop }
 
 with scenarios
 
@@ -27,5 +28,19 @@ test "a finished file that someone removed is built again" {
     call = "a in -- steps mark:x copy:in"
     remove_file(path_of(run_command(call)))
     expect received(run_command(call)) == "old" and marks() == "xx"
+  })
+}
+
+test "an older version's edition is only for calls within the scratch folder that it follows" {
+  with_tool(() => {
+    lender = Workshop.open(Store.open("store"), "debug", none)
+    path = "{lender.scratch().display()}/conf"
+    write_file(path, "debug")
+    edition = Edition {
+      id: edition_id(1, ""),
+      followed: followed.as_seen([path], inputs.survey([path])),
+    }
+
+    expect edition.is_for(lender.ids_within()) and not edition.is_for([])
   })
 }

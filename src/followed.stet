@@ -3,6 +3,7 @@ import file_details
 import io
 import system
 import ./inputs { Contents, Sighting }
+import ./links
 
 // An input as one call saw it. `given` is the path that the call gave, and `way` is that path made
 // absolute, with its links left in. If the call saw it change, no version is the one that it saw.
@@ -25,6 +26,17 @@ fn absolute(given: Str) -> Text {
     given.strip_prefix("/proc/self/cwd/") else given.strip_prefix("/proc/thread-self/cwd/")
   if given.starts_with("/") and below_here is none { return given }
   "{io.real_path(".")}/{below_here else given}"
+}
+
+// The real path of each folder that the way to an input goes through. It fails if one breaks off.
+pub fn folders_passed(inputs: [Followed]) -> List<Text> {
+  var folders = Set<Text>()
+  for input in inputs {
+    route = links.route_to(input.way, input.contents.path)
+    for path in [input.contents.path] + route.passed { folders.add(path.cut_last('/').0) }
+  }
+
+  folders.map(folder => io.real_path(system.any_path("{folder}/")))
 }
 
 // Compares inputs with the files as they are now. It reads each file only once, however many

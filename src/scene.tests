@@ -56,7 +56,7 @@ fn run_steps(steps: [Text]) -> u8 {
       }
       "hand-link" => {
         conf = scratch_file().display()
-        file_details.make_symlink("/here/{value}", scratch_file())
+        file_details.make_symlink(system.any_path("/here/{value}"), scratch_file())
       }
       "link" => {
         io.remove("./{value}")

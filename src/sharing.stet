@@ -43,14 +43,23 @@ pub fn obtain(store: Store, request: Request, parent: Text?) -> Path {
     any inputs.survey(paths) returned seen {
       own_key = recipe.key(request, seen)
       paths == request.all_inputs()
-        and last share(store, request, own_key, parent) returned edition
+        and last share(store, request, own_key, parent, _) returned edition
         and identical(result, store.finished(own_key, edition.id, request.name))
     }
   }
 
   claim share.calls.size <= 1
-  claim before share(used, asked, _, outer) {
+  claim before share(used, asked, _, outer, _) {
     identical(used, store) and asked == request and outer == parent
+  }
+
+  // It's only taken to be within its own build, and those that are found around that.
+  claim before share(_, _, _, _, within) {
+    within.is_empty()
+      or (last Workshop.current(store, parent) returned some(own)
+        and last Workshop.ids_within(asked) returned ids
+        and identical(asked, own)
+        and ids == within)
   }
 
   // It gets no path if its own build failed, or if it's told that another's did.
@@ -73,7 +82,7 @@ pub fn obtain(store: Store, request: Request, parent: Text?) -> Path {
   // A call from a build gives no path, and no build's failure, until it has reported its own inputs
   // and all that its outcome follows.
   claim Workshop.current(store, parent) called
-  claim before share(_, _, _, _) {
+  claim before share(_, _, _, _, _) {
     Workshop.current returned none
       or (last followed.as_seen(request.all_inputs(), _) returned seen
         and any Workshop.without_scratch(_, offered) returned kept {
@@ -102,7 +111,8 @@ pub fn obtain(store: Store, request: Request, parent: Text?) -> Path {
 
   pass_on(workshop, Report { inputs: own })
 
-  edition = share(store, request, key, parent) catch rounds.Failure(failure) {
+  within = workshop?.ids_within() else []
+  edition = share(store, request, key, parent, within) catch rounds.Failure(failure) {
     {
       pass_on(workshop, failure.reported)
 
@@ -123,11 +133,13 @@ fn pass_on(workshop: Workshop?, report: Report) {
   if workshop is some(outer) { outer.report(report) }
 }
 
-fn share(store: Store, request: Request, key: Key, parent: Text?) -> Edition {
+// `within` has the IDs of the workshops of that build, and of those around it.
+fn share(store: Store, request: Request, key: Key, parent: Text?, within: [Text]) -> Edition {
   // This caller checked the edition itself, or got it from a round that vouches for it.
   claim if succeeds {
-    (last editions.find(store, key, request.name) returned some(found) and found == result)
-      or (last take_part(store, request, key, parent, _) returned some(given) and given == result)
+    (last editions.find(store, key, request.name, within) returned some(found) and found == result)
+      or (last take_part(store, request, key, parent, within, _) returned some(given)
+        and given == result)
   }
 
   // A fresh call's edition is newer than all that were finished at some point in this call, or else
@@ -144,9 +156,15 @@ fn share(store: Store, request: Request, key: Key, parent: Text?) -> Edition {
       }
   }
 
+  // Unless it built the edition, that follows no scratch folder of a build that it isn't within.
+  claim if succeeds {
+    Edition.is_for(result, within) returned true
+      or any build.attempt(_, _, _, _, _, _) returned :built(own) { own == result }
+  }
+
   // Any other call only builds if no edition fits.
   claim before build.attempt(_, _, _, _, _, _) {
-    request.is_fresh or last editions.find(store, key, request.name) returned none
+    request.is_fresh or last editions.find(store, key, request.name, within) returned none
   }
 
   // A failure that it's told of is its own.
@@ -156,23 +174,32 @@ fn share(store: Store, request: Request, key: Key, parent: Text?) -> Edition {
 
   // However many rounds it's in, it builds at most once.
   claim build.attempt.calls.size <= 1
-  claim before take_part(used, asked, _, outer, _) {
+  claim before take_part(used, asked, _, outer, _, _) {
     identical(used, store) and asked == request and outer == parent
   }
 
   // A fresh call is like any other, except that it won't take an edition that's finished by now.
   min_number = if request.is_fresh { editions.next_number(store, key, request.name) } else { 0 }
   loop {
-    fitting = editions.find(store, key, request.name)
+    fitting = editions.find(store, key, request.name, within)
     if fitting is some(edition) and edition.id.number >= min_number { return edition }
-    if take_part(store, request, key, parent, min_number) is some(edition) { return edition }
+    if take_part(store, request, key, parent, within, min_number) is some(edition) {
+      return edition
+    }
   }
 }
 
 // Waits or builds in one round. Returns none if the edition's followed inputs may have been checked
 // before this caller came, and edited in between. That covers any edition that was finished by
-// then.
-fn take_part(store: Store, request: Request, key: Key, parent: Text?, min_number: Int) -> Edition? {
+// then. It also returns none if the edition follows a scratch folder that isn't this caller's.
+fn take_part(
+  store: Store,
+  request: Request,
+  key: Key,
+  parent: Text?,
+  within: [Text],
+  min_number: Int,
+) -> Edition? {
   // The edition has been published, as this caller saw for itself or was told in the round for that
   // key. It only believes a round that it joined before the seal.
   claim if succeeds and result is some(edition) {
@@ -192,7 +219,7 @@ fn take_part(store: Store, request: Request, key: Key, parent: Text?, min_number
   // A call from a build has its wait on record when it starts to wait for a builder, and for its
   // turn at the name. It still does when it ends the round, after which it waits for no build.
   claim before Round.wait(round) { is_on_record(round, request, parent) and is_record_intact() }
-  claim before lead(_, _, round, _, _) { is_on_record(round, request, parent) }
+  claim before lead(_, _, round, _, _, _) { is_on_record(round, request, parent) }
   claim before Store.lock_name(_, _) { is_record_intact() }
   claim before Round.end(round, _, _) { is_on_record(round, request, parent) }
 
@@ -201,9 +228,10 @@ fn take_part(store: Store, request: Request, key: Key, parent: Text?, min_number
   claim before build.attempt(_, _, _, _, _, _) { last Round.wait returned none }
 
   round = rounds.join(store, key, parent.map(waiter => Wait { waiter, wanted: request.name }))
-  told = round.wait() else return edition_of(lead(store, request, round, parent, min_number))
+  told =
+    round.wait() else return edition_of(lead(store, request, round, parent, within, min_number))
   match told {
-    :built(edition) if not round.is_late => edition
+    :built(edition) if not round.is_late and edition.is_for(within) => edition
     :built(_) | :found(_) => none
     :failed(failure) => {
       command.show(failure.printed)
@@ -219,7 +247,14 @@ fn edition_of(outcome: Outcome) -> Edition {
   }
 }
 
-fn lead(store: Store, request: Request, round: Round, parent: Text?, min_number: Int) -> Outcome {
+fn lead(
+  store: Store,
+  request: Request,
+  round: Round,
+  parent: Text?,
+  within: [Text],
+  min_number: Int,
+) -> Outcome {
   // The last look for a finished file comes after the name is locked, and the build borrows that
   // same lock, so it's still open when the file is published.
   claim Store.lock_name.calls.size <= 1
@@ -235,14 +270,15 @@ fn lead(store: Store, request: Request, round: Round, parent: Text?, min_number:
     published == round.key
       and name == request.name
       and after Store.lock_name(_, _) returned _ {
-        last editions.find(store, round.key, name) returned found
+        last editions.find(store, round.key, name, within) returned found
           and if found is some(earlier) { earlier.id.number < min_number }
       }
   }
 
   // The new edition replaces the one that fitted at that look, and no other.
   claim before editions.add(replaces: replaced) {
-    last editions.find(store, round.key, request.name) returned found and replaced == found?.id
+    last editions.find(store, round.key, request.name, within) returned found
+      and replaced == found?.id
   }
 
   // The name isn't unlocked, or changed to a shared lock.
@@ -261,7 +297,7 @@ fn lead(store: Store, request: Request, round: Round, parent: Text?, min_number:
   store.discard_drafts(request.name)
 
   // An earlier builder may have published it since this caller looked.
-  fitting = editions.find(store, round.key, request.name)
+  fitting = editions.find(store, round.key, request.name, within)
   outcome: Outcome = if fitting is some(edition) and edition.id.number >= min_number {
     :found(edition)
   } else {

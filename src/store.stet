@@ -75,8 +75,12 @@ pub fn build_locked_by(real_path: Str) -> Build? {
   if not folder.ends_with("/names") { return none }
 
   root = system.any_path(io.real_path(system.any_path("{folder}/..")))
-  if sections.any(section => io.stat_no_follow("{root}/{section}") is none) { return none }
+  if not is_store(root) { return none }
   Build { store: Store { root }, name: try name }
+}
+
+pub fn is_store(folder: Path) -> Bool {
+  sections.all(section => io.stat_no_follow("{folder}/{section}") is not none)
 }
 
 // An exclusive lock on `file` was granted.
@@ -266,9 +270,12 @@ pub InTheWay is Shown {
 
 // Gets ready for a build. The drafts have been discarded, so whatever is left is the user's.
 pub fn Store.make_room(self, name: Name) {
-  folder = @drafts_folder(name)
-  found = io.stat_no_follow(folder) else return
-  if found.kind is not :folder { fail InTheWay { path: folder.display() } }
+  // Not even a link will do, since a scratch folder is known by its real path.
+  folders: List<Path> = ["{@root}/work", @drafts_folder(name)]
+  for folder in folders {
+    found = io.stat_no_follow(folder) else return
+    if found.kind is not :folder { fail InTheWay { path: folder.display() } }
+  }
 
   for note in Note.all {
     path = @note_file(name, note)

@@ -8,10 +8,11 @@
 // Each run has a new one, so a call from a killed build adds nothing to the one that takes over.
 import bytes { Bytes }
 import io
+import system
 import ./followed { Followed }
 import ./links
 import ./request { Name }
-import ./store { Store, is_id, unique_id }
+import ./store { Store, is_id, is_store, unique_id }
 
 pub type Workshop { store: Store, name: Text, id: Text }
 
@@ -47,6 +48,25 @@ fn Workshop.reports(self) -> Path { "{@folder()}/reports" }
 
 fn Workshop.ids_around(self) -> Text {
   io.read_text("{@folder()}/around") catch io.Error { reason: :missing, .. } { "" }
+}
+
+// The IDs of the workshops that a call in this build is within.
+pub fn Workshop.ids_within(self) -> List<Text> { @ids_around().words().map(id => "{id}") + [@id] }
+
+// The IDs of the workshops, in any store, whose scratch folders are on the way to `inputs`.
+pub fn lenders_of(inputs: [Followed]) -> List<Text> {
+  var found = List<Text>()
+  for folder in followed.folders_passed(inputs) {
+    names = folder.split('/').list()
+    for at in 0..names.size {
+      ["work", _, id, "tmp", ..] = names[at..] else continue
+      if is_id(id) and is_store(system.any_path("{names[..at].join("/")}/")) {
+        found.push_unique(id)
+      }
+    }
+  }
+
+  found
 }
 
 // Whether it's in the scratch folder of this build, or of one inside it.

@@ -46,7 +46,7 @@ try() {
   case $1 in
     folder) mkdir "$2"; cp held "$2" ;;
     empty_folder) mkdir "$2" ;;
-    link_to_folder) ln -s "$PWD/mine" "$2" ;;
+    link_to_folder) ln -sr mine "$2" ;;
     *) plant "$1" "$2" ;;
   esac
   before=$(describe "$2"; describe mine)
@@ -78,6 +78,7 @@ done
 # These names are only the tool's if they're the kind of thing that it makes.
 for kind in file pipe link_to_folder link_to_nothing; do try $kind work/report/$id; done
 for place in done work rounds names waits; do try file $place; done
+try link_to_folder work
 for kind in file folder pipe; do
   for place in lock names/report; do try $kind $place; done
 done
