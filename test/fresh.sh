@@ -75,14 +75,39 @@ for _ in 1 2; do expect_same "$(cat "$(build-once --fresh gen -- sh gen.sh)")" s
 echo t > schema
 expect_same "$(made gen)" t1
 
-# A file for another version of a followed input does.
-new_flavored versions
-expect_same "$(bundle)" s1
-echo t > schema
-expect_same "$(bundle) $(bundle --fresh)" 't1 t1'
+# Nor does an older one that fitted too, as after a build was repeated.
+new_case repeated
 echo s > schema
-expect_same "$(bundle)" s1
-expect_runs 'bundle client bundle client bundle'
+echo 1 > conf
+echo 'cp "$1" "$BUILD_ONCE_OUT"' > copy.sh
+echo 'echo ran >> runs; cp schema pp
+  build-once c pp -- sh copy.sh pp > /dev/null && echo old > "$BUILD_ONCE_OUT"' > gen.sh
+a() { cat "$(build-once "$@" a schema -- sh gen.sh)"; }
+expect_same "$(a; rm pp; a)" "$(printf 'old\nold')"
+sed -i 's/c pp --/c pp conf --/; s/old/new/' gen.sh
+expect_same "$(a --fresh)" new
+echo 2 > conf
+expect_same "$(a)" new
+expect_runs 'ran ran ran ran'
+
+# Nor one for another version of a followed input, even if none fitted. One for another version of a
+# listed input does.
+new_case versions
+echo 'cp "$1" "$BUILD_ONCE_OUT"' > copy.sh
+echo 'echo ran >> runs; c=$(build-once c schema -- sh copy.sh schema) || exit 1
+  cat flavor listed "$c" | tr -d "\n" > "$BUILD_ONCE_OUT"' > gen.sh
+
+# ask FLAVOR LISTED SCHEMA [--fresh]
+ask() {
+  echo $1 > flavor; echo $2 > listed; echo $3 > schema
+  shift 3
+  build-once "$@" a listed -- sh gen.sh
+}
+
+paths=$(ask old x 1; ask old y 1; ask new x 2 --fresh; ask new x 1; ask new x 2; ask new y 1)
+expect_same "$(echo $(for path in $paths; do cat "$path"; echo; done))" 'oldx1 oldy1 newx2 newx1 newx2 oldy1'
+expect_runs 'ran ran ran ran'
+expect_inputs "$(echo "$paths" | head -n 1)" 'changed listed same schema'
 
 # A fresh call from a build is followed like any other, and can't close a circle.
 new_flavored nested
