@@ -141,7 +141,7 @@ test "I get the newest file that fits, or else a new one, as a plain list says" 
             expect path == newest.path
           } else {
             expect model.all(file => file.path != path)
-            if fitting.last() is some(earlier) { replaced.add(earlier.path) }
+            if is_fresh { replaced.extend(model.map(file => file.path)) }
             model.push(Finished {
               path,
               versions: chosen.map(source => (source, version_of(source))),

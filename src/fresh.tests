@@ -1,7 +1,9 @@
 // Fresh builds, among other callers, kills and faults.
 import sim
 import tasks
-import server/scenarios { CommandResult, read_file, run_command, start_command, wait }
+import server/scenarios {
+  CommandResult, HostProcess, read_file, remove_file, run_command, start_command, wait, write_file,
+}
 import ./scene { marks, received, with_tool }
 
 with scenarios
@@ -143,5 +145,85 @@ test "whatever fails in a fresh build, I keep the earlier file unless I have the
     }
 
     expect received(earlier) == "x"
+  })
+}
+
+// How a fresh call comes by its file.
+type Way = alone | as_builder | as_waiter | after_kill
+
+// What then happens to that file's record.
+type Fate = kept | removed | emptied
+
+test "however a fresh call gets its file, no earlier one comes back while that's in the store" {
+  with_tool(() => {
+    write_file("client.inputs", "in")
+    write_file("client.steps", "copy:in")
+    call = "bundle -- steps need:client sleep:3"
+    versions: List<Text> = ["1", "2"]
+    earlier = versions.map(version => {
+      write_file("in", version)
+      run_command(call).stdout
+    })
+
+    write_file("in", each("2", "3"))
+    way = each(Way.all)
+    first = start_command(if way is :as_waiter { call } else { "--fresh {call}" })
+    wait(1s)
+    others: List<HostProcess> = match way {
+      :alone => []
+      :as_builder => [start_command(call)]
+      :as_waiter => [start_command("--fresh {call}")]
+      :after_kill => [start_command(call), start_command("--fresh {call}")]
+    }
+
+    wait(1s)
+    if way is :after_kill { first.signal(:kill) }
+    for caller in others { expect caller.wait_for_exit(1m) == 0 }
+    asker = if way is :alone | :as_builder { first } else { others[others.size - 1] }
+    expect asker.wait_for_exit(1m) == 0
+
+    record = "{asker.stdout().cut_last('/').0}.inputs"
+    match each(Fate.all) {
+      :kept => {}
+      :removed => remove_file(record)
+      :emptied => write_file(record, "")
+    }
+
+    for version in versions {
+      write_file("in", version)
+      later = run_command(call)
+      expect received(later) == version and not earlier.has(later.stdout)
+    }
+  })
+}
+
+test "a fresh build that's killed replaces the files for other versions just if its own arrived" {
+  set_time_limit(120s)
+  with_tool(() => {
+    write_file("client.inputs", "in")
+    write_file("client.steps", "copy:in")
+    call = "bundle -- steps mark:x need:client"
+    earlier = run_command(call)
+    write_file("in", "new")
+    expect received(run_command("client in -- steps copy:in")) == "new"
+
+    operation = each(1..=max_operations)
+    builder = start_command("--fresh {call}")
+    (_, killed) = sim.pause_at_file_operation(
+      operation,
+      1m,
+      () => builder.wait_for_exit(1m),
+      _ => builder.signal(:kill),
+    )
+
+    if killed is none { return }
+    expect operation < max_operations
+
+    // If this has to build, the fresh file never arrived, and this one mustn't be taken for it.
+    runs = marks()
+    expect received(run_command(call)) == "new"
+    has_arrived = marks() == runs
+    write_file("in", "old")
+    expect (run_command(call) == earlier) == not has_arrived
   })
 }
