@@ -1,13 +1,7 @@
 # Notes
 
 ## Open questions about the spec
-- **Does `--fresh` share a build of the same file that's already going on?** Yes, by rule 3, and rule 11
-  allows it. So if I upgrade a generator during that build, I have to ask again once it has ended.
-- **Does the earlier file come back if the new one goes out of date, and the earlier one still fits?**
-  No, the output is built again. Only that one file is replaced, so a file for other versions of the
-  inputs is still given out when they come back.
-- **What if a call without `--fresh` is waiting for a fresh build that fails?** It only waits if no file
-  fitted when it came. It then gets the error, by rule 4, even if a file has come to fit since.
+None.
 
 ## Rules that must always hold
 1. I never get the path of a partial output.
@@ -29,6 +23,7 @@
 13. The tool never removes or changes a file of mine, outside a scratch folder or the names that
     README.md lists.
 14. A call never gets another call's file that follows the scratch folder of a build that it isn't within.
+15. While a fresh file is in the store, no later call gets a file whose place it took.
 
 ## Other rules
 - A name is one file name, which can't start with a dash. Inputs and outputs are regular files, and
@@ -46,12 +41,15 @@
   has taken, or else a new one.
 - `--fresh` runs the command even if a file fits, for that one output. It's only an option as the first
   word, before an ordinary call, and doesn't count in whether two calls want the same file.
-- A fresh file takes the place of the one that fitted when its build started. It has a new path, and the
-  earlier file stays where it is, with its `--inputs`. No output that was made from that is built again.
-- A fresh file counts from the moment that it's in the store, even if its builder is then killed. If
-  it's removed, or it or its record is lost, the earlier file is given out again.
-- If the disk fails just after a fresh file has taken another's place, the build fails and removes the new
-  record, so that I get the earlier file. If it can't, it warns, and the new file counts.
+- `--fresh` shares a build of the same file that's already going on. Even if a plain call runs that, its
+  file is a fresh one once the fresh call has it.
+- A call without `--fresh` only waits for a fresh build if no file fitted when it came. If that fails, it
+  gets the error, even if a file has come to fit since.
+- A fresh file counts from the moment that it's in the store, even if its builder is then killed, its record
+  is lost, or rule 14 keeps it from me. If it's removed, the earlier files are given out again.
+- A fresh file that an older version built has only taken the place of the one that fitted then.
+- If the disk fails just after a fresh file has arrived, the build fails and withdraws it, so that I get the
+  earlier files, by rule 12. If it can't, it warns, and the new file may count.
 - A file in a build's scratch folder isn't followed by that build, or by those around it. A link there
   counts as the file that it leads to, but a hard link is a scratch file. A build inside that one does
   follow the file.
@@ -67,7 +65,7 @@
   had failed, it prints that reason first, and then its own.
 - A build that can't read a report fails, and so do those around it.
 - A caller that comes while a build is being published checks the followed inputs for itself.
-- A finished file whose record of inputs is lost or damaged is treated as one that never had it.
+- A finished file whose record of inputs is lost or damaged is never given out, and `--inputs` refuses it.
 - `--inputs` takes any path that leads to a finished file, but not a copy of one or a hard link to it.
 - A file from before outputs followed inputs stays, but is never given out, and `--inputs` refuses it.
 - An input that changes during a build fails it, for all its waiters, with no retry.

@@ -11,7 +11,7 @@ import ./lookout { Lookout }
 import ./recipe
 import ./request { Request }
 import ./rounds { Failure, Outcome, Round }
-import ./store { EditionId, Store }
+import ./store { Store }
 import ./tail { Tail }
 import ./workshop { Report, Workshop }
 
@@ -27,14 +27,12 @@ Problem is Shown {
 }
 
 // `turn` is the lock on the output's name, and `parent` names the build that this one is inside.
-// `replaces` is the edition whose place the new one takes.
 pub fn attempt(
   store: Store,
   request: Request,
   round: Round,
   turn: io.File,
   parent: Text?,
-  replaces: EditionId?,
 ) -> Outcome {
   claim if result is :built(made) {
     Store.publish(store, _, round.key, made.id, request.name, _) returned _
@@ -51,16 +49,7 @@ pub fn attempt(
   claim after command.run(_, _, _, _, _, _) returned _ { Workshop.gather returned _ }
 
   var printed = Tail.new(max_shared_bytes), reported = Report {}
-  edition = make(
-    store,
-    request,
-    round,
-    turn,
-    parent,
-    replaces,
-    edit printed,
-    edit reported,
-  ) catch e {
+  edition = make(store, request, round, turn, parent, edit printed, edit reported) catch e {
     return :failed(Failure { reason: "{e}", printed: printed.bytes(), reported })
   }
 
@@ -74,7 +63,6 @@ fn make(
   round: Round,
   turn: io.File,
   parent: Text?,
-  replaces: EditionId?,
   edit printed: Tail,
   edit reported: Report,
 ) -> Edition {
@@ -205,7 +193,7 @@ fn make(
   }
 
   own = before.map(seen => seen.contents)
-  editions.add(store, draft, round.key, request.name, own, reported.inputs, replaces)
+  editions.add(store, draft, round.key, request.name, own, reported.inputs, request.is_fresh)
 }
 
 fn changed(input: Str) -> Problem {

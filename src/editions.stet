@@ -10,8 +10,8 @@ import ./request { Name }
 import ./store { EditionId, Store, edition_id, place_of }
 import ./workshop
 
-// A fresh edition `replaces` the one that fitted, which stays where it is but isn't given out
-// again.
+// Only an older version wrote `replaces`. Its fresh editions have no mark, and replace just that
+// one.
 pub data Record {
   name: Text,
   own: List<Contents>,
@@ -26,8 +26,13 @@ Record is Bytes
 claim every record: Record { bytes.try_decode<Record>(bytes.encode(record)) == record }
 
 // `lenders` has the ID of each workshop whose scratch folder it follows a path in. It's none if an
-// older version built it.
-pub data Edition { id: EditionId, followed: List<Followed> = [], lenders: List<Text>? = none }
+// older version built it. `was_built_fresh` is only known to the builder's round.
+pub data Edition {
+  id: EditionId,
+  followed: List<Followed> = [],
+  lenders: List<Text>? = none,
+  was_built_fresh: Bool = false,
+}
 
 // Whether a call that's `within` those workshops may have it, if that call didn't build it.
 pub fn Edition.is_for(self, within: [Text]) -> Bool {
@@ -39,11 +44,19 @@ pub fn Edition.is_for(self, within: [Text]) -> Bool {
   lenders.all(id => within.has(id))
 }
 
-// A record only replaces an edition if its own file was found.
+// A mark or a record only replaces an edition if its own file was found.
 spec fn was_found_replaced(store: Store, key: Key, id: EditionId, name: Name) -> Bool {
-  any read_record(_, _, newer) returned some(record) {
-    record.replaces == id and Store.has_finished(store, key, newer, name) returned true
-  }
+  (any Store.is_marked_fresh(_, _, fresh) returned true {
+    fresh.number >= id.number and Store.has_finished(store, key, fresh, name) returned true
+  })
+    or any read_record(_, _, newer) returned some(record) {
+      record.replaces == id and Store.has_finished(store, key, newer, name) returned true
+    }
+}
+
+spec fn was_no_fresh_file(store: Store, key: Key, id: EditionId, name: Name) -> Bool {
+  Store.has_finished(store, key, id, name) returned false
+    or Store.is_marked_fresh(store, key, id) returned false
 }
 
 spec fn was_ruled_out(store: Store, key: Key, id: EditionId, name: Name) -> Bool {
@@ -68,6 +81,13 @@ pub fn find(store: Store, key: Key, name: Name, within: [Text]) -> Edition? {
       and were_found_same(edition.followed)
   }
 
+  // No newer file is a fresh one.
+  claim if succeeds and result is some(edition) {
+    last Store.edition_ids(store, key) returned ids and every id in ids {
+      id.number <= edition.id.number or was_no_fresh_file(store, key, id, name)
+    }
+  }
+
   // Nothing that a failed or killed build left behind hides an edition that fits.
   claim if succeeds and result is none {
     last Store.edition_ids(store, key) returned ids
@@ -79,14 +99,19 @@ pub fn find(store: Store, key: Key, name: Name, within: [Text]) -> Edition? {
   for at, id in listed {
     invariant every gone in replaced { was_found_replaced(store, key, gone, name) }
     invariant every passed in listed[..at] { was_ruled_out(store, key, passed, name) }
+    invariant every passed in listed[..at] { was_no_fresh_file(store, key, passed, name) }
 
     if not store.has_finished(key, id, name) { continue }
-    record = read_record(store, key, id) else continue
-    if record.replaces is some(earlier) { replaced.add(earlier) }
-    if replaced.has(id) or checker.first_changed(record.followed) is not none { continue }
 
-    edition = Edition { id, followed: record.followed, lenders: record.lenders }
-    if edition.is_for(within) { return edition }
+    if read_record(store, key, id) is some(record) {
+      if record.replaces is some(earlier) { replaced.add(earlier) }
+      if not replaced.has(id) and checker.first_changed(record.followed) is none {
+        edition = Edition { id, followed: record.followed, lenders: record.lenders }
+        if edition.is_for(within) { return edition }
+      }
+    }
+
+    if store.is_marked_fresh(key, id) { break }
   }
 
   none
@@ -112,14 +137,25 @@ pub fn add(
   name: Name,
   own: [Contents],
   followed: [Followed],
-  replaces: EditionId?,
+  is_fresh: Bool,
 ) -> Edition {
   claim before Store.publish(record: saved) {
     bytes.try_decode<Record>(saved) is some(kept)
       and kept.own == own
       and kept.followed == followed
-      and kept.replaces == replaces
+      and kept.replaces is none
   }
+
+  // When the file arrives, it's marked just if it's fresh.
+  claim before Store.publish(id: published) {
+    if is_fresh {
+      Store.mark_fresh(store, key, published) returned _ and Store.unmark_fresh never called
+    } else {
+      Store.unmark_fresh(store, key, published) returned _ and Store.mark_fresh never called
+    }
+  }
+
+  claim if succeeds { result.was_built_fresh == is_fresh }
 
   // The record and the waiters both have the scratch folders that were found on the way to those.
   claim before Store.publish(record: saved) {
@@ -134,24 +170,39 @@ pub fn add(
 
   // The only record that it removes is that of the edition that it failed to publish.
   claim before io.remove(path, _) {
-    any Store.publish(id: own_id) failed _ { identical(path, store.record_file(key, own_id)) }
+    (any Store.publish(id: own_id) failed _ { identical(path, store.record_file(key, own_id)) })
+      or any Store.is_marked_fresh(id: own_id) returned true {
+        identical(path, store.fresh_mark(key, own_id))
+      }
+  }
+
+  // Nor does it take the mark off an earlier one.
+  claim before Store.unmark_fresh(id: unmarked) {
+    last next_number(store, key, name) returned next and unmarked.number == next
   }
 
   lenders = workshop.lenders_of(followed)
-  record = bytes.encode(Record { name, own, followed, replaces, lenders })
+  record = bytes.encode(Record { name, own, followed, lenders })
   id = edition_id(next_number(store, key, name), record)
+
+  // A fresh builder that was killed may have left a mark with this very ID.
+  if is_fresh { store.mark_fresh(key, id) } else { store.unmark_fresh(key, id) }
+
   store.publish(draft, key, id, name, record) catch e {
     // The file has arrived if only the last sync failed, but a failed build replaces nothing.
-    if replaces is not none { withdraw(store, key, id) }
+    if is_fresh { withdraw(store, key, id) }
     fail e
   }
 
-  Edition { id, followed, lenders }
+  Edition { id, followed, lenders, was_built_fresh: is_fresh }
 }
 
 // Its file stays, since another caller may have been given the path.
 fn withdraw(store: Store, key: Key, id: EditionId) {
-  io.remove(store.record_file(key, id)) catch e {
+  {
+    store.unmark_fresh(key, id)
+    io.remove(store.record_file(key, id))
+  } catch e {
     Log.line("build-once: can't withdraw the new file: {e}")
   }
 }

@@ -44,3 +44,25 @@ test "an older version's edition is only for calls within the scratch folder tha
     expect edition.is_for(lender.ids_within()) and not edition.is_for([])
   })
 }
+
+fn publish(kept: Store, number: Int, record: Record) -> EditionId {
+  saved = bytes.encode(record)
+  id = edition_id(number, saved)
+  write_file("draft", "")
+  kept.publish("draft", "key", id, "a", saved)
+  id
+}
+
+test "an older version's fresh file still replaces the one that it names, and no other" {
+  with_tool(() => {
+    kept = Store.open("store")
+    seen = followed.as_seen(["in"], inputs.survey(["in"]))
+    first = publish(kept, 1, Record { name: "a", own: [] })
+    second = publish(kept, 2, Record { name: "a", own: [] })
+    third = publish(kept, 3, Record { name: "a", own: [], followed: seen, replaces: second })
+    expect find(kept, "key", "a", [])?.id == third
+
+    write_file("in", "new")
+    expect find(kept, "key", "a", [])?.id == first
+  })
+}

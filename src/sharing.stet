@@ -62,9 +62,18 @@ pub fn obtain(store: Store, request: Request, parent: Text?) -> Path {
         and ids == within)
   }
 
+  // A fresh call's edition was built as a fresh one, or has been marked since. No other call marks
+  // any.
+  claim if succeeds and request.is_fresh {
+    last share(_, _, used, _, _) returned edition
+      and (edition.was_built_fresh or Store.mark_fresh(store, used, edition.id) returned _)
+  }
+
+  claim before Store.mark_fresh(_, _, _) { request.is_fresh }
+
   // It gets no path if its own build failed, or if it's told that another's did.
   claim if succeeds {
-    every build.attempt(_, _, _, _, _, _) returned own { own is :built(_) }
+    every build.attempt(_, _, _, _, _) returned own { own is :built(_) }
   }
 
   claim if succeeds {
@@ -125,6 +134,10 @@ pub fn obtain(store: Store, request: Request, parent: Text?) -> Path {
     fail failure
   }
 
+  // A fresh call may have shared a plain call's build, whose file then replaces the earlier ones
+  // too.
+  if request.is_fresh and not edition.was_built_fresh { store.mark_fresh(key, edition.id) }
+
   pass_on(workshop, Report { inputs: edition.followed })
   store.finished(key, edition.id, request.name)
 }
@@ -159,11 +172,11 @@ fn share(store: Store, request: Request, key: Key, parent: Text?, within: [Text]
   // Unless it built the edition, that follows no scratch folder of a build that it isn't within.
   claim if succeeds {
     Edition.is_for(result, within) returned true
-      or any build.attempt(_, _, _, _, _, _) returned :built(own) { own == result }
+      or any build.attempt(_, _, _, _, _) returned :built(own) { own == result }
   }
 
   // Any other call only builds if no edition fits.
-  claim before build.attempt(_, _, _, _, _, _) {
+  claim before build.attempt(_, _, _, _, _) {
     request.is_fresh or last editions.find(store, key, request.name, within) returned none
   }
 
@@ -225,7 +238,7 @@ fn take_part(
 
   // A caller builds at most once, and only if its round turned out to have no outcome.
   claim build.attempt.calls.size <= 1
-  claim before build.attempt(_, _, _, _, _, _) { last Round.wait returned none }
+  claim before build.attempt(_, _, _, _, _) { last Round.wait returned none }
 
   round = rounds.join(store, key, parent.map(waiter => Wait { waiter, wanted: request.name }))
   told =
@@ -258,7 +271,7 @@ fn lead(
   // The last look for a finished file comes after the name is locked, and the build borrows that
   // same lock, so it's still open when the file is published.
   claim Store.lock_name.calls.size <= 1
-  claim before build.attempt(_, built, led, turn, _, _) {
+  claim before build.attempt(_, built, led, turn, _) {
     built == request
       and led.key == round.key
       and any Store.lock_name(owner, name) returned held {
@@ -275,11 +288,8 @@ fn lead(
       }
   }
 
-  // The new edition replaces the one that fitted at that look, and no other.
-  claim before editions.add(replaces: replaced) {
-    last editions.find(store, round.key, request.name, within) returned found
-      and replaced == found?.id
-  }
+  // Only a fresh call's build replaces earlier editions.
+  claim before editions.add(is_fresh: is_fresh) { is_fresh == request.is_fresh }
 
   // The name isn't unlocked, or changed to a shared lock.
   claim never uses FileControl.flock except [Store.lock_name, Store.lock]
@@ -302,7 +312,7 @@ fn lead(
     :found(edition)
   } else {
     store.make_room(request.name)
-    build.attempt(store, request, round, turn, parent, fitting?.id)
+    build.attempt(store, request, round, turn, parent)
   }
 
   // The drafts go first, since they may have filled the disk.

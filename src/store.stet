@@ -2,6 +2,7 @@
 //
 //   done/KEY/ED/NAME      A finished output. It arrives by a rename, and is never replaced.
 //   done/KEY/ED.inputs    The record of what that edition was made from.
+//   done/KEY/ED.fresh     Says that its file, while it's there, replaces all the editions before it.
 //   work/NAME/ID/NAME     A draft, which a command is writing.
 //   work/NAME/builder     Says which process started that command.
 //   work/NAME/workshop    Says which ID's folder that command shares with its calls.
@@ -170,6 +171,23 @@ fn Store.edition_folder(self, key: Key, id: EditionId) -> Path {
 
 pub fn Store.record_file(self, key: Key, id: EditionId) -> Path {
   "{@root}/done/{key}/{id.file_name()}.inputs"
+}
+
+pub fn Store.fresh_mark(self, key: Key, id: EditionId) -> Path {
+  "{@root}/done/{key}/{id.file_name()}.fresh"
+}
+
+pub fn Store.is_marked_fresh(self, key: Key, id: EditionId) -> Bool {
+  io.exists(@fresh_mark(key, id))
+}
+
+pub fn Store.mark_fresh(self, key: Key, id: EditionId) {
+  io.make_folders("{@root}/done/{key}")
+  io.save(@fresh_mark(key, id), "")
+}
+
+pub fn Store.unmark_fresh(self, key: Key, id: EditionId) {
+  if @is_marked_fresh(key, id) { io.remove(@fresh_mark(key, id)) }
 }
 
 pub fn Store.finished(self, key: Key, id: EditionId, name: Name) -> Path {
