@@ -39,32 +39,41 @@ pub fn folders_passed(inputs: [Followed]) -> List<Text> {
   folders.map(folder => io.real_path(system.any_path("{folder}/")))
 }
 
-// Compares inputs with the files as they are now. It reads each file only once, however many
-// editions or ways it's asked about, so a later comparison needs a new one.
-pub type Checker { digests: Map<Text, [u8; 32]> }
+// Compares inputs with the files as they are now. It follows each way and reads each file only
+// once, however many editions it's asked about, so a later comparison needs a new one.
+pub type Checker { real_paths: Map<Text, Text>, digests: Map<Text, [u8; 32]> }
 
-pub fn Checker.new() -> Checker { Checker { digests: Map() } }
+pub fn Checker.new() -> Checker { Checker { real_paths: Map(), digests: Map() } }
 
 // An input that's missing or unreadable isn't the same.
 pub fn Checker.is_same(edit self, input: Followed) -> Bool {
   // Its way leads to the real path that the call saw, and that file has the digest that it saw.
   claim if result {
     not input.was_seen_to_change
-      and (any io.real_path(way) returned real_path {
-        identical(way, system.any_path(input.way)) and real_path == input.contents.path
-      })
+      and @real_paths.get(input.way) == input.contents.path
       and @digests.get(input.contents.path) == input.contents.digest
   }
 
-  // A digest is only remembered for the file that it was read from.
+  // A real path is only remembered for the way that led to it,
+  claim every way, path in @real_paths {
+    (old @real_paths).get(way) == path or any io.real_path(taken) returned found {
+      identical(taken, system.any_path(way)) and found == path
+    }
+  }
+
+  // and a digest for the file that it was read from.
   claim every path, digest in @digests {
     (old @digests).get(path) == digest or read_digest(path) returned digest
   }
 
   if input.was_seen_to_change { return false }
 
-  real_path = io.real_path(system.any_path(input.way)) catch _ { return false }
-  if real_path != input.contents.path { return false }
+  if not @real_paths.has(input.way) {
+    @real_paths[input.way] = io.real_path(system.any_path(input.way)) catch _ { return false }
+  }
+
+  real_path = input.contents.path
+  if @real_paths.get(input.way) != real_path { return false }
 
   if not @digests.has(real_path) {
     @digests[real_path] = read_digest(real_path) catch _ { return false }
