@@ -28,16 +28,29 @@ fn absolute(given: Str) -> Text {
   "{io.real_path(".")}/{below_here else given}"
 }
 
-// The real path of each folder that the way to an input goes through. It fails if one breaks off.
-pub fn folders_passed(inputs: [Followed]) -> List<Text> {
-  var folders = Set<Text>()
+// Returns some real paths, which among them have each folder on the way to an input. It fails if a
+// way breaks off.
+pub fn places_passed(inputs: [Followed]) -> List<Text> {
+  // Most inputs aren't links themselves, and share their way with the others in their folder.
+  var real_paths = Map<Text, Text>()
   for input in inputs {
-    route = links.route_to(input.way, input.contents.path)
-    for path in [input.contents.path] + route.passed { folders.add(path.cut_last('/').0) }
+    (folder, name) = input.way.cut_last('/')
+    real_folder = real_paths.get_or_insert_by("{folder}/", () => real_folder_at(folder))
+    if input.contents.path.cut_last('/') != (real_folder[..], name) {
+      real_paths[input.way] = input.contents.path
+    }
   }
 
-  folders.map(folder => io.real_path(system.any_path("{folder}/")))
+  var folders = Set<Text>()
+  for way, real_path in real_paths {
+    passed = links.route_to(way, real_path).passed
+    folders.extend(passed.map(path => "{path.cut_last('/').0}"))
+  }
+
+  real_paths.values() + folders.map(folder => real_folder_at(folder))
 }
+
+fn real_folder_at(way: Str) -> Text { io.real_path(system.any_path("{way}/")) }
 
 // Compares inputs with the files as they are now. It follows each way and reads each file only
 // once, however many editions it's asked about, so a later comparison needs a new one.

@@ -56,8 +56,8 @@ pub fn Workshop.ids_within(self) -> List<Text> { @ids_around().words().map(id =>
 // The IDs of the workshops, in any store, whose scratch folders are on the way to `inputs`.
 pub fn lenders_of(inputs: [Followed]) -> List<Text> {
   var found = List<Text>()
-  for folder in followed.folders_passed(inputs) {
-    names = folder.split('/').list()
+  for place in followed.places_passed(inputs) {
+    names = place.split('/').list()
     for at in 0..names.size {
       ["work", _, id, "tmp", ..] = names[at..] else continue
       if is_id(id) and is_store(system.any_path("{names[..at].join("/")}/")) {
