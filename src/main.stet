@@ -4,6 +4,7 @@ import settings
 import system
 import ./ancestry
 import ./build
+import ./command
 import ./editions
 import ./explain
 import ./links
@@ -131,6 +132,10 @@ spec fn asks_for_inputs() -> Bool {
   any Env.args() returned args { args.map(word => "{word}") is ["--inputs", _] }
 }
 
+spec fn is_relay() -> Bool {
+  any Env.args() returned args { args.map(word => "{word}") is [command.relay_option, _, ..] }
+}
+
 spec fn line_of(path: Path) -> [u8] { system.raw_name_bytes("{path.display()}\n") }
 
 fn main() -> u8 {
@@ -146,13 +151,16 @@ fn main() -> u8 {
     (any sharing.obtain(_, _, _) returned path { io.printed() == line_of(path) })
       or any Env.args() returned args { args.map(word => "{word}") is ["--help" | "-h"] }
       or asks_for_inputs()
+      or is_relay()
   }
 
   // No other path is printed, even by a call that fails.
   claim never uses Stdout except [io.write_stdout, Console.print]
   claim before Console.print(text) { text == usage }
   claim before io.write_stdout(line) {
-    asks_for_inputs() or any sharing.obtain(_, _, _) returned path { line == line_of(path) }
+    asks_for_inputs()
+      or is_relay()
+      or any sharing.obtain(_, _, _) returned path { line == line_of(path) }
   }
 
   words = Env.args().map(word => "{word}")
@@ -160,6 +168,8 @@ fn main() -> u8 {
     Console.print(usage)
     return 0
   }
+
+  if words is [command.relay_option, program, ..] { return command.relay(program, words[2..]) }
 
   if words is ["--inputs", ..] {
     [_, path] = words else return report(:trouble, "--inputs takes one path (see --help)")
