@@ -13,7 +13,7 @@ import ./request { Request }
 import ./rounds { Failure, Outcome, Round }
 import ./store { Store }
 import ./tail { Tail }
-import ./workshop { Report, Workshop }
+import ./workshop { Report, Workshop, lenders_of }
 
 // A command may print without end, and this much is plenty to show why it failed.
 const max_shared_bytes = 1 << 20
@@ -37,6 +37,8 @@ pub fn attempt(
   claim if result is :built(made) {
     Store.publish(store, _, round.key, made.id, request.name, _) returned _
   }
+
+  claim result is not :found(_)
 
   // Even a failure says what the command's calls reported.
   claim every Workshop.gather(_) returned all {
@@ -138,6 +140,11 @@ fn make(
       and were_found_same(kept)
   }
 
+  // It's kept for the builds whose scratch folders were found on the way to those.
+  claim before editions.add(followed: kept, lenders: ids) {
+    last lenders_of(kept) returned found and found == ids
+  }
+
   // A caller that joined before the seal can count on the file being finished after it came.
   claim before Store.publish(_, _, _, _, _, _) { Round.seal returned _ }
 
@@ -181,6 +188,7 @@ fn make(
   var checker = Checker.new()
   if checker.first_changed(reported.inputs) is some(input) { fail changed(input.given) }
 
+  lenders = lenders_of(reported.inputs)
   store.detach(draft, request.name)
   made = file_details.metadata(draft, follow: false) else fail no_output
   if made.kind is not :file { fail no_output }
@@ -193,7 +201,9 @@ fn make(
   }
 
   own = before.map(seen => seen.contents)
-  editions.add(store, draft, round.key, request.name, own, reported.inputs, request.is_fresh)
+  editions.add(
+    store, draft, round.key, request.name, own, reported.inputs, lenders, request.is_fresh,
+  )
 }
 
 fn changed(input: Str) -> Problem {

@@ -81,6 +81,8 @@ pub fn find(store: Store, key: Key, name: Name, within: [Text]) -> Edition? {
       and were_found_same(edition.followed)
   }
 
+  claim if succeeds and result is some(edition) { Edition.is_for(edition, within) returned true }
+
   // No newer file is a fresh one.
   claim if succeeds and result is some(edition) {
     last Store.edition_ids(store, key) returned ids and every id in ids {
@@ -137,12 +139,14 @@ pub fn add(
   name: Name,
   own: [Contents],
   followed: [Followed],
+  lenders: List<Text>,
   is_fresh: Bool,
 ) -> Edition {
   claim before Store.publish(record: saved) {
     bytes.try_decode<Record>(saved) is some(kept)
       and kept.own == own
       and kept.followed == followed
+      and kept.lenders == lenders
       and kept.replaces is none
   }
 
@@ -155,17 +159,8 @@ pub fn add(
     }
   }
 
-  claim if succeeds { result.was_built_fresh == is_fresh }
-
-  // The record and the waiters both have the scratch folders that were found on the way to those.
-  claim before Store.publish(record: saved) {
-    last workshop.lenders_of(followed) returned ids
-      and bytes.try_decode<Record>(saved) is some(kept)
-      and kept.lenders == ids
-  }
-
   claim if succeeds {
-    last workshop.lenders_of(followed) returned ids and result.lenders == ids
+    result.lenders == lenders and result.was_built_fresh == is_fresh
   }
 
   // The only record that it removes is that of the edition that it failed to publish.
@@ -181,7 +176,6 @@ pub fn add(
     last next_number(store, key, name) returned next and unmarked.number == next
   }
 
-  lenders = workshop.lenders_of(followed)
   record = bytes.encode(Record { name, own, followed, lenders })
   id = edition_id(next_number(store, key, name), record)
 

@@ -22,6 +22,11 @@ spec fn saw_published(store: Store, key: Key, id: EditionId, name: Name) -> Bool
     or Store.publish(store, _, key, id, name, _) returned _
 }
 
+spec fn may_have(edition: Edition, within: [Text]) -> Bool {
+  Edition.is_for(edition, within) returned true
+    or any build.attempt(_, _, _, _, _) returned :built(own) { own == edition }
+}
+
 spec fn is_on_record(round: Round, request: Request, parent: Text?) -> Bool {
   if parent is some(waiter) { round.keeps_on_record(Wait { waiter, wanted: request.name }) }
 }
@@ -170,10 +175,7 @@ fn share(store: Store, request: Request, key: Key, parent: Text?, within: [Text]
   }
 
   // Unless it built the edition, that follows no scratch folder of a build that it isn't within.
-  claim if succeeds {
-    Edition.is_for(result, within) returned true
-      or any build.attempt(_, _, _, _, _) returned :built(own) { own == result }
-  }
+  claim if succeeds { may_have(result, within) }
 
   // Any other call only builds if no edition fits.
   claim before build.attempt(_, _, _, _, _) {
@@ -221,6 +223,9 @@ fn take_part(
         round.key == key and not round.is_late and told == edition
       }
   }
+
+  // If another call built it, it was found to be for this one.
+  claim if succeeds and result is some(edition) { may_have(edition, within) }
 
   // A builder only tells its round that a file is there if it saw that.
   claim before Round.end(round, _, outcome) {
@@ -296,6 +301,8 @@ fn lead(
 
   // A build is never told where its output will end up, so it can't write a part of it there.
   claim never uses Store.finished except [Store.has_finished, Store.publish]
+
+  claim if succeeds and result is :built(edition) | :found(edition) { may_have(edition, within) }
 
   // The waiters are given the outcome that this caller gets, unless that can't be written.
   claim if succeeds { Round.end(_, store, result) called }
