@@ -1,7 +1,11 @@
 # Notes
 
 ## Open questions about the spec
-None.
+- **What does a build follow if it carries on after another build's failure, which came from that one's
+  scratch file?** That scratch file, like any input of the failure. So its file is kept from other calls, by
+  rule 14, and it fails for a changed input if the other build ends first.
+- **Does a fresh file that an older version built take the place of every earlier file?** No, only of the
+  one that fitted then, since the new rule is "from now on". Asking afresh once more replaces them all.
 
 ## Rules that must always hold
 1. I never get the path of a partial output.
@@ -37,8 +41,8 @@ None.
 - A build's waiters are the callers that want the same file. One with another command or other inputs
   takes its turn at the name, and gets its own outcome.
 - An output follows every input of each call in its build, to any depth, even of one that exits with 1.
-  I get the newest finished file whose followed inputs are all the same, and whose place no fresh file
-  has taken, or else a new one.
+  I get the newest finished file whose followed inputs are all the same, that rule 14 allows me, and whose
+  place no fresh file has taken, or else a new one.
 - `--fresh` runs the command even if a file fits, for that one output. It's only an option as the first
   word, before an ordinary call, and doesn't count in whether two calls want the same file.
 - `--fresh` shares a build of the same file that's already going on. Even if a plain call runs that, its
@@ -47,7 +51,6 @@ None.
   gets the error, even if a file has come to fit since.
 - A fresh file counts from the moment that it's in the store, even if its builder is then killed, its record
   is lost, or rule 14 keeps it from me. If it's removed, the earlier files are given out again.
-- A fresh file that an older version built has only taken the place of the one that fitted then.
 - If the disk fails just after a fresh file has arrived, the build fails and withdraws it, so that I get the
   earlier files, by rule 12. If it can't, it warns, and the new file may count.
 - A file in a build's scratch folder isn't followed by that build, or by those around it. A link there
@@ -55,8 +58,6 @@ None.
   follow the file.
 - A file follows a scratch folder if the way to a followed input goes through it, in any store. An input
   that the call lists itself doesn't count, since only a call that lists the same file gets that output.
-- A failure that reaches a waiter from another build brings its followed inputs, even scratch files. So a
-  build that carries on after it fails for a changed input, if that other build ends first.
 - If a link in the scratch folder leads to another link elsewhere, that second link is still followed.
 - If the command fails and an input has changed too, listed or followed, I get the command's error.
 - A call that exits with 1 looks at its inputs again. If one has changed, the build around it fails too,
