@@ -1,12 +1,5 @@
 # Notes
 
-## Open questions about the spec
-- **What does a build follow if it carries on after another build's failure, which came from that one's
-  scratch file?** That scratch file, like any input of the failure. So its file is kept from other calls, by
-  rule 14, and it fails for a changed input if the other build ends first.
-- **Does a fresh file that an older version built take the place of every earlier file?** No, only of the
-  one that fitted then, since the new rule is "from now on". Asking afresh once more replaces them all.
-
 ## Rules that must always hold
 1. I never get the path of a partial output.
 2. I never get an output whose inputs changed while it was built, or that was built from other
@@ -51,8 +44,12 @@
   gets the error, even if a file has come to fit since.
 - A fresh file counts from the moment that it's in the store, even if its builder is then killed, its record
   is lost, or rule 14 keeps it from me. If it's removed, the earlier files are given out again.
-- If the disk fails just after a fresh file has arrived, the build fails and withdraws it, so that I get the
-  earlier files, by rule 12. If it can't, it warns, and the new file may count.
+- If the disk fails at a fresh build's last sync, the build fails, and its file stays but replaces nothing,
+  by rule 12. If the builder can't withdraw that file, it warns, and the file may count.
+- A fresh file from a version that left no `.fresh` mark replaces only the file that fitted when it was
+  built. Asking afresh once more replaces them all.
+- A build that carries on after another's failure follows that failure's inputs, even a scratch file of a
+  third build. Rule 14 then applies to its file, and it fails for a changed input if that build ends first.
 - A file in a build's scratch folder isn't followed by that build, or by those around it. A link there
   counts as the file that it leads to, but a hard link is a scratch file. A build inside that one does
   follow the file.
@@ -82,7 +79,8 @@
 - A command has no input and no terminal, and all that it prints goes to the builder's standard error.
   If it fails, its waiters are shown the last 1 MiB of that.
 - What a command started may run for 2 s after it exits. Anything left is then killed, and the build
-  fails. All of it is killed at once if the builder is, including inner builders.
+  fails. All of it ends if the builder does, including inner builders. After SIGKILL that's at once.
+  After Ctrl-C, SIGTERM or SIGHUP, whatever ignores the signal is killed 2 s later.
 - A command inherits the lock on its output's name as descriptor 100.
 - No wait has a time limit.
 - Circles go by name, so a build can't wait for its own name, even with another command.
