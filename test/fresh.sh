@@ -50,6 +50,17 @@ new_flavored spoiled
 echo junk >> "$(build-once client schema -- sh client.sh)"
 expect_same "$(client --fresh) $(client)" 's1 s1'
 
+# If the fresh file is moved out of the store, the earlier one comes back.
+new_flavored moved
+expect_same "$(client)" s1
+echo 2 > flavor
+fresh=$(build-once --fresh client schema -- sh client.sh)
+expect_same "$(client)" s2
+mv "$fresh" mine
+expect_same "$(client)" s1
+expect_exit 2 build-once --inputs mine
+expect_runs 'client client'
+
 # The calls in its command reuse files, and the new file follows their inputs.
 new_flavored outer
 expect_same "$(bundle)" s1
