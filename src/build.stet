@@ -3,13 +3,13 @@ import file_details
 import io
 import tasks
 import ./ancestry
+import ./calls { Call }
 import ./command
-import ./editions { Edition }
+import ./editions { Edition, Record }
 import ./followed { Checker, were_found_same }
 import ./inputs
 import ./lookout { Lookout }
 import ./recipe
-import ./request { Request }
 import ./rounds { Failure, Outcome, Round }
 import ./store { Store }
 import ./tail { Tail }
@@ -26,16 +26,10 @@ Problem is Shown {
   fn text(self) -> Text { @reason }
 }
 
-// `turn` is the lock on the output's name, and `parent` names the build that this one is inside.
-pub fn attempt(
-  store: Store,
-  request: Request,
-  round: Round,
-  turn: io.File,
-  parent: Text?,
-) -> Outcome {
+// `turn` is the lock on the output's name.
+pub fn attempt(call: Call, round: Round, turn: io.File) -> Outcome {
   claim if result is :built(made) {
-    Store.publish(store, _, round.key, made.id, request.name, _) returned _
+    Store.publish(call.store, _, call.key, made.id, call.request.name, _) returned _
   }
 
   claim result is not :found(_)
@@ -51,7 +45,7 @@ pub fn attempt(
   claim after command.run(_, _, _, _, _, _) returned _ { Workshop.gather returned _ }
 
   var printed = Tail.new(max_shared_bytes), reported = Report {}
-  edition = make(store, request, round, turn, parent, edit printed, edit reported) catch e {
+  edition = make(call, round, turn, edit printed, edit reported) catch e {
     return :failed(Failure { reason: "{e}", printed: printed.bytes(), reported })
   }
 
@@ -60,18 +54,16 @@ pub fn attempt(
 
 // Returns the edition that it published.
 fn make(
-  store: Store,
-  request: Request,
+  call: Call,
   round: Round,
   turn: io.File,
-  parent: Text?,
   edit printed: Tail,
   edit reported: Report,
 ) -> Edition {
   // A draft is published only under the key of the inputs that were seen before its command ran,
   claim before Store.publish(key: published) {
-    last inputs.survey(request.all_inputs()) returned seen
-      and published == recipe.key(request, seen)
+    last inputs.survey(call.request.all_inputs()) returned seen
+      and published == recipe.key(call.request, seen)
   }
 
   claim before command.run(_, _, _, _, _, _) { inputs.survey returned _ }
@@ -79,13 +71,13 @@ fn make(
 
   // with a tick of the clock in between, so that no edit can leave a stamp as it was,
   claim before command.run(_, _, _, _, _, _) {
-    request.all_inputs().is_empty()
+    call.request.all_inputs().is_empty()
       or after inputs.survey(_) returned _ { inputs.wait_for_tick returned _ }
   }
 
   // only if that command succeeded and wrote a regular file, which no other name can change,
   claim before Store.publish(_, draft, _, _, _, _) {
-    last command.run(_, request, draft, _, _, _) returned none
+    last command.run(_, call.request, draft, _, _, _) returned none
       and last file_details.metadata(draft, false) returned some(found)
       and found.kind is :file
       and found.links <= 1
@@ -94,7 +86,7 @@ fn make(
   // and only if those inputs were found unchanged after it.
   claim before Store.publish(_, _, _, _, _, _) {
     last inputs.survey returned seen
-      and last inputs.first_changed(request.all_inputs(), seen) returned none
+      and last inputs.first_changed(call.request.all_inputs(), seen) returned none
   }
 
   claim before command.run(_, _, _, _, _, _) { not inputs.first_changed called }
@@ -102,7 +94,8 @@ fn make(
   // The way to them is watched from before the command until after that look, if it can be, and
   // nothing is published if it was disturbed.
   claim before command.run(_, _, _, _, _, _) {
-    request.all_inputs().is_empty() or lookout.start(request.all_inputs(), _, _) returned _
+    call.request.all_inputs().is_empty()
+      or lookout.start(call.request.all_inputs(), _, _) returned _
   }
 
   claim before Lookout.stop(_) { inputs.first_changed returned _ }
@@ -122,8 +115,8 @@ fn make(
   // The command is lent the lock on the name, and its calls can find this build from the start.
   claim before command.run(used, _, _, _, lent, _) {
     lent.handle == turn.handle
-      and identical(used, store)
-      and ancestry.note_builder(store, request.name) returned _
+      and identical(used, call.store)
+      and ancestry.note_builder(call.store, call.request.name) returned _
   }
 
   // The edition follows all that its command's calls reported. Each of those was found to be the
@@ -133,45 +126,51 @@ fn make(
   }
 
   claim before Checker.is_same(_, _) { command.run returned _ and Round.seal returned _ }
-  claim before editions.add(followed: kept) {
+  claim before editions.add(record: kept) {
     last Workshop.gather returned all
       and all.is_complete
-      and kept == all.inputs
-      and were_found_same(kept)
+      and kept.followed == all.inputs
+      and were_found_same(kept.followed)
   }
 
   // It's kept for the builds whose scratch folders were found on the way to those.
-  claim before editions.add(followed: kept, lenders: ids) {
-    last lenders_of(kept) returned found and found == ids
+  claim before editions.add(record: kept) {
+    last lenders_of(kept.followed) returned found and kept.lenders == found
   }
+
+  // It's added for this very call, and names no edition that it replaces.
+  claim before editions.add(added, _, kept) { identical(added, call) and kept.replaces is none }
 
   // A caller that joined before the seal can count on the file being finished after it came.
   claim before Store.publish(_, _, _, _, _, _) { Round.seal returned _ }
 
   claim if succeeds {
-    Store.publish(store, _, round.key, result.id, request.name, _) returned _
+    Store.publish(call.store, _, call.key, result.id, call.request.name, _) returned _
   }
 
-  paths = request.all_inputs()
+  paths = call.request.all_inputs()
   before = inputs.survey(paths)
-  if recipe.key(request, before) != round.key {
+  if recipe.key(call.request, before) != call.key {
     fail Problem { reason: "an input changed before the build" }
   }
 
   if not before.is_empty() { inputs.wait_for_tick() }
 
-  draft = store.new_draft(request.name)
-  workshop = Workshop.open(store, request.name, parent)
-  ancestry.note_builder(store, request.name)
+  draft = call.store.new_draft(call.request.name)
+
+  // The parent's workshop is looked up again, since its builder may have been replaced by now.
+  outer = if call.parent is some(parent) { Workshop.current(call.store, parent.name) } else { none }
+  workshop = Workshop.open(call.store, call.request.name, outer)
+  ancestry.note_builder(call.store, call.request.name)
   watch = if before.is_empty() {
     none
   } else {
-    lookout.start(paths, before, store.new_work_folder(request.name))
+    lookout.start(paths, before, call.store.new_work_folder(call.request.name))
   }
 
   (_, disturbed) = tasks.all(
     () => {
-      problem = command.run(store, request, draft, workshop.scratch(), turn, edit printed)
+      problem = command.run(call.store, call.request, draft, workshop.scratch(), turn, edit printed)
       reported = workshop.gather()
       if problem is some(reason) { fail Problem { reason } }
 
@@ -189,7 +188,7 @@ fn make(
   if checker.first_changed(reported.inputs) is some(input) { fail changed(input.given) }
 
   lenders = lenders_of(reported.inputs)
-  store.detach(draft, request.name)
+  call.store.detach(draft, call.request.name)
   made = file_details.metadata(draft, follow: false) else fail no_output
   if made.kind is not :file { fail no_output }
   if made.links > 1 {
@@ -201,9 +200,8 @@ fn make(
   }
 
   own = before.map(seen => seen.contents)
-  editions.add(
-    store, draft, round.key, request.name, own, reported.inputs, lenders, request.is_fresh,
-  )
+  record = Record { name: call.request.name, own, followed: reported.inputs, lenders }
+  editions.add(call, draft, record)
 }
 
 fn changed(input: Str) -> Problem {

@@ -3,6 +3,7 @@
 import bytes { Bytes }
 import file_details
 import io
+import ./calls { Call }
 import ./followed { Checker, Followed, were_found_same }
 import ./inputs { Contents }
 import ./recipe { Key }
@@ -34,14 +35,12 @@ pub data Edition {
   was_built_fresh: Bool = false,
 }
 
-// Whether a call that's `within` those workshops may have it, if that call didn't build it.
-pub fn Edition.is_for(self, within: [Text]) -> Bool {
-  claim if @lenders is some(ids) {
-    result == every id in ids { within.has(id) }
-  }
+// Whether `call` may have it, if that call didn't build it.
+pub fn Edition.is_for(self, call: Call) -> Bool {
+  claim if @lenders is some(ids) { result == call.is_within(ids) }
 
   lenders = @lenders else (workshop.lenders_of(@followed) catch _ { return false })
-  lenders.all(id => within.has(id))
+  call.is_within(lenders)
 }
 
 // A mark or a record only replaces an edition if its own file was found.
@@ -70,8 +69,12 @@ spec fn was_ruled_out(store: Store, key: Key, id: EditionId, name: Name) -> Bool
 }
 
 // Returns the newest edition whose followed inputs are all the same, that hasn't been replaced, and
-// that's for a call `within` those workshops.
-pub fn find(store: Store, key: Key, name: Name, within: [Text]) -> Edition? {
+// that's for `call`.
+pub fn find(call: Call) -> Edition? {
+  spec store = call.store
+  spec key = call.key
+  spec name = call.request.name
+
   // Its file is there, and each input that its own record follows was found to be the same.
   claim if succeeds and result is some(edition) {
     Store.has_finished(store, key, edition.id, name) returned true
@@ -81,7 +84,7 @@ pub fn find(store: Store, key: Key, name: Name, within: [Text]) -> Edition? {
       and were_found_same(edition.followed)
   }
 
-  claim if succeeds and result is some(edition) { Edition.is_for(edition, within) returned true }
+  claim if succeeds and result is some(edition) { Edition.is_for(edition, call) returned true }
 
   // No newer file is a fresh one.
   claim if succeeds and result is some(edition) {
@@ -97,23 +100,23 @@ pub fn find(store: Store, key: Key, name: Name, within: [Text]) -> Edition? {
   }
 
   var checker = Checker.new(), replaced = Set<EditionId>()
-  listed = store.edition_ids(key)
+  listed = call.store.edition_ids(call.key)
   for at, id in listed {
     invariant every gone in replaced { was_found_replaced(store, key, gone, name) }
     invariant every passed in listed[..at] { was_ruled_out(store, key, passed, name) }
     invariant every passed in listed[..at] { was_no_fresh_file(store, key, passed, name) }
 
-    if not store.has_finished(key, id, name) { continue }
+    if not call.store.has_finished(call.key, id, call.request.name) { continue }
 
-    if read_record(store, key, id) is some(record) {
+    if read_record(call.store, call.key, id) is some(record) {
       if record.replaces is some(earlier) { replaced.add(earlier) }
       if not replaced.has(id) and checker.first_changed(record.followed) is none {
         edition = Edition { id, followed: record.followed, lenders: record.lenders }
-        if edition.is_for(within) { return edition }
+        if edition.is_for(call) { return edition }
       }
     }
 
-    if store.is_marked_fresh(key, id) { break }
+    if call.store.is_marked_fresh(call.key, id) { break }
   }
 
   none
@@ -132,63 +135,54 @@ pub fn next_number(store: Store, key: Key, name: Name) -> Int {
 }
 
 // Makes `draft` the newest edition. The caller has to hold the lock on its name.
-pub fn add(
-  store: Store,
-  draft: Path,
-  key: Key,
-  name: Name,
-  own: [Contents],
-  followed: [Followed],
-  lenders: List<Text>,
-  is_fresh: Bool,
-) -> Edition {
-  claim before Store.publish(record: saved) {
-    bytes.try_decode<Record>(saved) is some(kept)
-      and kept.own == own
-      and kept.followed == followed
-      and kept.lenders == lenders
-      and kept.replaces is none
-  }
+pub fn add(call: Call, draft: Path, record: Record) -> Edition {
+  claim before Store.publish(record: saved) { bytes.try_decode<Record>(saved) == record }
 
   // When the file arrives, it's marked just if it's fresh.
   claim before Store.publish(id: published) {
-    if is_fresh {
-      Store.mark_fresh(store, key, published) returned _ and Store.unmark_fresh never called
+    if call.request.is_fresh {
+      Store.mark_fresh(call.store, call.key, published) returned _
+        and Store.unmark_fresh never called
     } else {
-      Store.unmark_fresh(store, key, published) returned _ and Store.mark_fresh never called
+      Store.unmark_fresh(call.store, call.key, published) returned _
+        and Store.mark_fresh never called
     }
   }
 
   claim if succeeds {
-    result.lenders == lenders and result.was_built_fresh == is_fresh
+    result.lenders == record.lenders and result.was_built_fresh == call.request.is_fresh
   }
 
   // The only record that it removes is that of the edition that it failed to publish.
   claim before io.remove(path, _) {
-    (any Store.publish(id: own_id) failed _ { identical(path, store.record_file(key, own_id)) })
+    (any Store.publish(id: own_id) failed _ {
+      identical(path, call.store.record_file(call.key, own_id))
+    })
       or any Store.is_marked_fresh(id: own_id) returned true {
-        identical(path, store.fresh_mark(key, own_id))
+        identical(path, call.store.fresh_mark(call.key, own_id))
       }
   }
 
   // Nor does it take the mark off an earlier one.
   claim before Store.unmark_fresh(id: unmarked) {
-    last next_number(store, key, name) returned next and unmarked.number == next
+    last next_number(call.store, call.key, call.request.name) returned next
+      and unmarked.number == next
   }
 
-  record = bytes.encode(Record { name, own, followed, lenders })
-  id = edition_id(next_number(store, key, name), record)
+  (store, key, name, is_fresh) = (call.store, call.key, call.request.name, call.request.is_fresh)
+  saved = bytes.encode(record)
+  id = edition_id(next_number(store, key, name), saved)
 
   // A fresh builder that was killed may have left a mark with this very ID.
   if is_fresh { store.mark_fresh(key, id) } else { store.unmark_fresh(key, id) }
 
-  store.publish(draft, key, id, name, record) catch e {
+  store.publish(draft, key, id, name, saved) catch e {
     // The file has arrived if only the last sync failed, but a failed build replaces nothing.
     if is_fresh { withdraw(store, key, id) }
     fail e
   }
 
-  Edition { id, followed, lenders, was_built_fresh: is_fresh }
+  Edition { id, followed: record.followed, lenders: record.lenders, was_built_fresh: is_fresh }
 }
 
 // Its file stays, since another caller may have been given the path.

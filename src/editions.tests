@@ -1,4 +1,6 @@
 import server/scenarios { read_file_bytes, remove_file, run_command, write_file }
+import ./calls { Parent }
+import ./request
 import ./scene { marks, path_of, received, with_tool }
 import ./workshop { Workshop }
 
@@ -31,9 +33,14 @@ test "a finished file that someone removed is built again" {
   })
 }
 
+fn call_for_a(kept: Store, parent: Parent? = none) -> Call {
+  Call { store: kept, request: request.parse(["a", "--", "true"]), key: "key", parent }
+}
+
 test "an older version's edition is only for calls within the scratch folder that it follows" {
   with_tool(() => {
-    lender = Workshop.open(Store.open("store"), "debug", none)
+    kept = Store.open("store")
+    lender = Workshop.open(kept, "debug", none)
     path = "{lender.scratch().display()}/conf"
     write_file(path, "debug")
     edition = Edition {
@@ -41,7 +48,8 @@ test "an older version's edition is only for calls within the scratch folder tha
       followed: followed.as_seen([path], inputs.survey([path])),
     }
 
-    expect edition.is_for(lender.ids_within()) and not edition.is_for([])
+    expect edition.is_for(call_for_a(kept, Parent.find(kept, "debug")))
+    expect not edition.is_for(call_for_a(kept))
   })
 }
 
@@ -60,9 +68,9 @@ test "an older version's fresh file still replaces the one that it names, and no
     first = publish(kept, 1, Record { name: "a", own: [] })
     second = publish(kept, 2, Record { name: "a", own: [] })
     third = publish(kept, 3, Record { name: "a", own: [], followed: seen, replaces: second })
-    expect find(kept, "key", "a", [])?.id == third
+    expect find(call_for_a(kept))?.id == third
 
     write_file("in", "new")
-    expect find(kept, "key", "a", [])?.id == first
+    expect find(call_for_a(kept))?.id == first
   })
 }

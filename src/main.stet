@@ -4,6 +4,7 @@ import settings
 import system
 import ./ancestry
 import ./build
+import ./calls { Parent }
 import ./command
 import ./editions
 import ./explain
@@ -13,6 +14,7 @@ import ./rounds
 import ./sharing
 import ./store { Build, InTheWay, Store }
 import ./waits
+import ./workshop { Workshop }
 
 // The claims on the listed functions say when a file may be published or a wait recorded.
 claim never uses Store.publish except [build.make]
@@ -81,9 +83,15 @@ OtherStore is Shown {
 }
 
 fn answer(wanted: Request) {
-  // A call from a build says which that is.
+  // A call from a build says which that is, and has the workshop that was found for it.
   claim before sharing.obtain(store, _, parent) {
-    last ancestry.enclosing_build(store) returned found and found == parent
+    last ancestry.enclosing_build(store) returned found and found == parent?.name
+  }
+
+  claim before sharing.obtain(store, _, parent) {
+    if parent is some(outer) {
+      last Workshop.current(store, outer.name) returned found and identical(found, outer.workshop)
+    }
   }
 
   // It uses that build's store, since a circle through two stores would go unseen.
@@ -111,7 +119,8 @@ fn answer(wanted: Request) {
   }
 
   store = Store.open(chosen)
-  path = sharing.obtain(store, wanted, ancestry.enclosing_build(store))
+  parent = ancestry.enclosing_build(store).map(name => Parent.find(store, name))
+  path = sharing.obtain(store, wanted, parent)
   io.write_stdout(system.raw_name_bytes("{path.display()}\n"))
 }
 

@@ -1,13 +1,14 @@
 // Gets a caller its output, by building it or by waiting for the caller that does.
 import io
 import ./build
+import ./calls { Call, Parent }
 import ./circles { Wait }
 import ./command
 import ./editions { Edition }
 import ./followed
 import ./inputs
 import ./recipe { Key }
-import ./request { Name, Request }
+import ./request { Request }
 import ./rounds { Outcome, Round }
 import ./store { EditionId, Store }
 import ./waits
@@ -17,18 +18,20 @@ import ./workshop { Report, Workshop }
 pub data UnreportedFailure { failure: rounds.Failure, error: io.Error }
 
 // This caller found the output in its place, or put it there.
-spec fn saw_published(store: Store, key: Key, id: EditionId, name: Name) -> Bool {
-  Store.has_finished(store, key, id, name) returned true
-    or Store.publish(store, _, key, id, name, _) returned _
+spec fn saw_published(call: Call, key: Key, id: EditionId) -> Bool {
+  Store.has_finished(call.store, key, id, call.request.name) returned true
+    or Store.publish(call.store, _, key, id, call.request.name, _) returned _
 }
 
-spec fn may_have(edition: Edition, within: [Text]) -> Bool {
-  Edition.is_for(edition, within) returned true
-    or any build.attempt(_, _, _, _, _) returned :built(own) { own == edition }
+spec fn may_have(call: Call, edition: Edition) -> Bool {
+  Edition.is_for(edition, call) returned true
+    or any build.attempt(_, _, _) returned :built(own) { own == edition }
 }
 
-spec fn is_on_record(round: Round, request: Request, parent: Text?) -> Bool {
-  if parent is some(waiter) { round.keeps_on_record(Wait { waiter, wanted: request.name }) }
+spec fn is_on_record(call: Call, round: Round) -> Bool {
+  if call.parent is some(parent) {
+    round.keeps_on_record(Wait { waiter: parent.name, wanted: call.request.name })
+  }
 }
 
 // This caller has done nothing that would take its wait off the record.
@@ -41,44 +44,36 @@ spec fn was_reported(inputs: [followed.Followed]) -> Bool {
   any Workshop.report(_, report) returned _ { report.inputs == inputs }
 }
 
-// Returns the path of the finished output. `parent` names the build that this call is part of.
-pub fn obtain(store: Store, request: Request, parent: Text?) -> Path {
+// Returns the path of the finished output.
+pub fn obtain(store: Store, request: Request, parent: Parent?) -> Path {
   // The path is that of an edition for this request and the inputs that it saw.
   claim if succeeds {
     any inputs.survey(paths) returned seen {
       own_key = recipe.key(request, seen)
       paths == request.all_inputs()
-        and last share(store, request, own_key, parent, _) returned edition
+        and last share(call) returned edition
+        and call.key == own_key
         and identical(result, store.finished(own_key, edition.id, request.name))
     }
   }
 
   claim share.calls.size <= 1
-  claim before share(used, asked, _, outer, _) {
-    identical(used, store) and asked == request and outer == parent
-  }
-
-  // It's only taken to be within its own build, and those that are found around that.
-  claim before share(_, _, _, _, within) {
-    within.is_empty()
-      or (last Workshop.current(store, parent) returned some(own)
-        and last Workshop.ids_within(asked) returned ids
-        and identical(asked, own)
-        and ids == within)
+  claim before share(call) {
+    identical(call.store, store) and call.request == request and identical(call.parent, parent)
   }
 
   // A fresh call's edition was built as a fresh one, or has been marked since. No other call marks
   // any.
   claim if succeeds and request.is_fresh {
-    last share(_, _, used, _, _) returned edition
-      and (edition.was_built_fresh or Store.mark_fresh(store, used, edition.id) returned _)
+    last share(call) returned edition
+      and (edition.was_built_fresh or Store.mark_fresh(store, call.key, edition.id) returned _)
   }
 
   claim before Store.mark_fresh(_, _, _) { request.is_fresh }
 
   // It gets no path if its own build failed, or if it's told that another's did.
   claim if succeeds {
-    every build.attempt(_, _, _, _, _) returned own { own is :built(_) }
+    every build.attempt(_, _, _) returned own { own is :built(_) }
   }
 
   claim if succeeds {
@@ -95,9 +90,8 @@ pub fn obtain(store: Store, request: Request, parent: Text?) -> Path {
 
   // A call from a build gives no path, and no build's failure, until it has reported its own inputs
   // and all that its outcome follows.
-  claim Workshop.current(store, parent) called
-  claim before share(_, _, _, _, _) {
-    Workshop.current returned none
+  claim before share(_) {
+    parent?.workshop is none
       or (last followed.as_seen(request.all_inputs(), _) returned seen
         and any Workshop.without_scratch(_, offered) returned kept {
           offered == seen and was_reported(kept)
@@ -105,15 +99,14 @@ pub fn obtain(store: Store, request: Request, parent: Text?) -> Path {
   }
 
   claim if succeeds {
-    Workshop.current returned none
-      or (last share returned edition and was_reported(edition.followed))
+    parent?.workshop is none or (last share returned edition and was_reported(edition.followed))
   }
 
   claim if fails rounds.Failure(failure) {
-    Workshop.current returned none or Workshop.report(_, failure.reported) returned _
+    parent?.workshop is none or Workshop.report(_, failure.reported) returned _
   }
 
-  workshop = Workshop.current(store, parent)
+  workshop = parent?.workshop
   paths = request.all_inputs()
   seen = inputs.survey(paths)
   key = recipe.key(request, seen)
@@ -125,8 +118,7 @@ pub fn obtain(store: Store, request: Request, parent: Text?) -> Path {
 
   pass_on(workshop, Report { inputs: own })
 
-  within = workshop?.ids_within() else []
-  edition = share(store, request, key, parent, within) catch rounds.Failure(failure) {
+  edition = share(Call { store, request, key, parent }) catch rounds.Failure(failure) {
     {
       pass_on(workshop, failure.reported)
 
@@ -151,35 +143,35 @@ fn pass_on(workshop: Workshop?, report: Report) {
   if workshop is some(outer) { outer.report(report) }
 }
 
-// `within` has the IDs of the workshops of that build, and of those around it.
-fn share(store: Store, request: Request, key: Key, parent: Text?, within: [Text]) -> Edition {
+// Returns a finished edition that will do, or else takes part in rounds until one gives it an
+// edition.
+fn share(call: Call) -> Edition {
   // This caller checked the edition itself, or got it from a round that vouches for it.
   claim if succeeds {
-    (last editions.find(store, key, request.name, within) returned some(found) and found == result)
-      or (last take_part(store, request, key, parent, within, _) returned some(given)
-        and given == result)
+    (last editions.find(call) returned some(found) and found == result)
+      or (last take_part(call, _) returned some(given) and given == result)
   }
 
   // A fresh call's edition is newer than all that were finished at some point in this call, or else
   // it was built in a round that hadn't been sealed when this caller joined.
-  claim if succeeds and request.is_fresh {
+  claim if succeeds and call.request.is_fresh {
     (any editions.next_number(used, counted, name) returned next {
-      identical(used, store)
-        and counted == key
-        and name == request.name
+      identical(used, call.store)
+        and counted == call.key
+        and name == call.request.name
         and result.id.number >= next
     })
       or any Round.wait(round) returned some(:built(told)) {
-        round.key == key and not round.is_late and told == result
+        round.key == call.key and not round.is_late and told == result
       }
   }
 
   // Unless it built the edition, that follows no scratch folder of a build that it isn't within.
-  claim if succeeds { may_have(result, within) }
+  claim if succeeds { may_have(call, result) }
 
   // Any other call only builds if no edition fits.
-  claim before build.attempt(_, _, _, _, _) {
-    request.is_fresh or last editions.find(store, key, request.name, within) returned none
+  claim before build.attempt(_, _, _) {
+    call.request.is_fresh or last editions.find(call) returned none
   }
 
   // A failure that it's told of is its own.
@@ -189,67 +181,64 @@ fn share(store: Store, request: Request, key: Key, parent: Text?, within: [Text]
 
   // However many rounds it's in, it builds at most once.
   claim build.attempt.calls.size <= 1
-  claim before take_part(used, asked, _, outer, _, _) {
-    identical(used, store) and asked == request and outer == parent
-  }
+  claim before take_part(given, _) { identical(given, call) }
 
   // A fresh call is like any other, except that it won't take an edition that's finished by now.
-  min_number = if request.is_fresh { editions.next_number(store, key, request.name) } else { 0 }
-  loop {
-    fitting = editions.find(store, key, request.name, within)
-    if fitting is some(edition) and edition.id.number >= min_number { return edition }
-    if take_part(store, request, key, parent, within, min_number) is some(edition) {
-      return edition
-    }
+  min_number = if call.request.is_fresh {
+    editions.next_number(call.store, call.key, call.request.name)
+  } else {
+    0
   }
+
+  loop {
+    if usable_edition(call, min_number) is some(edition) { return edition }
+    if take_part(call, min_number) is some(edition) { return edition }
+  }
+}
+
+// Returns the finished edition that will do for this call, if there is one.
+fn usable_edition(call: Call, min_number: Int) -> Edition? {
+  edition = try editions.find(call)
+  if edition.id.number >= min_number { edition } else { none }
 }
 
 // Waits or builds in one round. Returns none if the edition's followed inputs may have been checked
 // before this caller came, and edited in between. That covers any edition that was finished by
 // then. It also returns none if the edition follows a scratch folder that isn't this caller's.
-fn take_part(
-  store: Store,
-  request: Request,
-  key: Key,
-  parent: Text?,
-  within: [Text],
-  min_number: Int,
-) -> Edition? {
+fn take_part(call: Call, min_number: Int) -> Edition? {
   // The edition has been published, as this caller saw for itself or was told in the round for that
   // key. It only believes a round that it joined before the seal.
   claim if succeeds and result is some(edition) {
-    saw_published(store, key, edition.id, request.name)
+    saw_published(call, call.key, edition.id)
       or any Round.wait(round) returned some(:built(told)) {
-        round.key == key and not round.is_late and told == edition
+        round.key == call.key and not round.is_late and told == edition
       }
   }
 
   // If another call built it, it was found to be for this one.
-  claim if succeeds and result is some(edition) { may_have(edition, within) }
+  claim if succeeds and result is some(edition) { may_have(call, edition) }
 
   // A builder only tells its round that a file is there if it saw that.
   claim before Round.end(round, _, outcome) {
-    if outcome is :built(edition) | :found(edition) {
-      saw_published(store, round.key, edition.id, request.name)
-    }
+    if outcome is :built(edition) | :found(edition) { saw_published(call, round.key, edition.id) }
   }
 
   // A call from a build has its wait on record when it starts to wait for a builder, and for its
   // turn at the name. It still does when it ends the round, after which it waits for no build.
-  claim before Round.wait(round) { is_on_record(round, request, parent) and is_record_intact() }
-  claim before lead(_, _, round, _, _, _) { is_on_record(round, request, parent) }
+  claim before Round.wait(round) { is_on_record(call, round) and is_record_intact() }
+  claim before lead(_, round, _) { is_on_record(call, round) }
   claim before Store.lock_name(_, _) { is_record_intact() }
-  claim before Round.end(round, _, _) { is_on_record(round, request, parent) }
+  claim before Round.end(round, _, _) { is_on_record(call, round) }
 
   // A caller builds at most once, and only if its round turned out to have no outcome.
   claim build.attempt.calls.size <= 1
-  claim before build.attempt(_, _, _, _, _) { last Round.wait returned none }
+  claim before build.attempt(_, _, _) { last Round.wait returned none }
 
-  round = rounds.join(store, key, parent.map(waiter => Wait { waiter, wanted: request.name }))
-  told =
-    round.wait() else return edition_of(lead(store, request, round, parent, within, min_number))
+  wait = call.parent.map(parent => Wait { waiter: parent.name, wanted: call.request.name })
+  round = rounds.join(call.store, call.key, wait)
+  told = round.wait() else return edition_of(lead(call, round, min_number))
   match told {
-    :built(edition) if not round.is_late and edition.is_for(within) => edition
+    :built(edition) if not round.is_late and edition.is_for(call) => edition
     :built(_) | :found(_) => none
     :failed(failure) => {
       command.show(failure.printed)
@@ -265,36 +254,29 @@ fn edition_of(outcome: Outcome) -> Edition {
   }
 }
 
-fn lead(
-  store: Store,
-  request: Request,
-  round: Round,
-  parent: Text?,
-  within: [Text],
-  min_number: Int,
-) -> Outcome {
+fn lead(call: Call, round: Round, min_number: Int) -> Outcome {
   // The last look for a finished file comes after the name is locked, and the build borrows that
   // same lock, so it's still open when the file is published.
   claim Store.lock_name.calls.size <= 1
-  claim before build.attempt(_, built, led, turn, _) {
-    built == request
+  claim before build.attempt(built, led, turn) {
+    identical(built, call)
       and led.key == round.key
       and any Store.lock_name(owner, name) returned held {
-        identical(owner, store) and name == request.name and held.handle == turn.handle
+        identical(owner, call.store) and name == call.request.name and held.handle == turn.handle
       }
   }
 
   claim before Store.publish(_, _, published, _, name, _) {
-    published == round.key
-      and name == request.name
+    published == call.key
+      and name == call.request.name
       and after Store.lock_name(_, _) returned _ {
-        last editions.find(store, round.key, name, within) returned found
+        last editions.find(call) returned found
           and if found is some(earlier) { earlier.id.number < min_number }
       }
   }
 
   // Only a fresh call's build replaces earlier editions.
-  claim before editions.add(is_fresh: is_fresh) { is_fresh == request.is_fresh }
+  claim before editions.add(added, _, _) { added.request.is_fresh == call.request.is_fresh }
 
   // The name isn't unlocked, or changed to a shared lock.
   claim never uses FileControl.flock except [Store.lock_name, Store.lock]
@@ -302,30 +284,29 @@ fn lead(
   // A build is never told where its output will end up, so it can't write a part of it there.
   claim never uses Store.finished except [Store.has_finished, Store.publish]
 
-  claim if succeeds and result is :built(edition) | :found(edition) { may_have(edition, within) }
+  claim if succeeds and result is :built(edition) | :found(edition) { may_have(call, edition) }
 
   // The waiters are given the outcome that this caller gets, unless that can't be written.
-  claim if succeeds { Round.end(_, store, result) called }
+  claim if succeeds { Round.end(_, call.store, result) called }
 
   // Rounds with other keys may want this name too, and they take turns.
-  turn = store.lock_name(request.name)
+  turn = call.store.lock_name(call.request.name)
 
   // A killed builder leaves its drafts and its scratch folder.
-  store.discard_drafts(request.name)
+  call.store.discard_drafts(call.request.name)
 
   // An earlier builder may have published it since this caller looked.
-  fitting = editions.find(store, round.key, request.name, within)
-  outcome: Outcome = if fitting is some(edition) and edition.id.number >= min_number {
+  outcome: Outcome = if usable_edition(call, min_number) is some(edition) {
     :found(edition)
   } else {
-    store.make_room(request.name)
-    build.attempt(store, request, round, turn, parent)
+    call.store.make_room(call.request.name)
+    build.attempt(call, round, turn)
   }
 
   // The drafts go first, since they may have filled the disk.
-  store.discard_drafts(request.name)
+  call.store.discard_drafts(call.request.name)
 
   // If this fails, a waiter takes over, as it would from a builder that was killed.
-  round.end(store, outcome) catch e { Log.line("build-once: can't tell the waiters: {e}") }
+  round.end(call.store, outcome) catch e { Log.line("build-once: can't tell the waiters: {e}") }
   outcome
 }

@@ -14,30 +14,35 @@ import ./links
 import ./request { Name }
 import ./store { Store, is_id, is_store, unique_id }
 
-pub type Workshop { store: Store, name: Text, id: Text }
+// `around` has the IDs of the workshops of the builds around this one, from the outermost in.
+pub type Workshop {
+  store: Store,
+  name: Text,
+  pub readonly id: Text,
+  pub readonly around: List<Text>,
+}
 
 // Some inputs to follow. It's incomplete if there were others, whose report couldn't be read.
 pub data Report { inputs: List<Followed> = [], is_complete: Bool = true }
 pub Report is Bytes
 
-// `parent` names the build that this one is inside.
-pub fn Workshop.open(store: Store, name: Name, parent: Text?) -> Workshop {
-  id = unique_id()
-  opened = Workshop { store, name, id }
+// `outer` is the workshop of the build that this one is inside.
+pub fn Workshop.open(store: Store, name: Name, outer: Workshop?) -> Workshop {
+  opened = Workshop { store, name, id: unique_id(), around: outer?.ids_within() else [] }
   for folder in [opened.scratch(), opened.reports()] { io.make_folders(folder, durable: false) }
-  if Workshop.current(store, parent) is some(outer) {
-    io.save("{opened.folder()}/around", "{outer.ids_around()} {outer.id}", durable: false)
+  if outer is not none {
+    io.save("{opened.folder()}/around", opened.around.join(" "), durable: false)
   }
 
-  store.write_note(name, :workshop, id)
+  store.write_note(name, :workshop, opened.id)
   opened
 }
 
-// Returns none unless `build` is going on.
-pub fn Workshop.current(store: Store, build: Text?) -> Workshop? {
-  name = try build
+// Returns none unless the build of `name` is going on.
+pub fn Workshop.current(store: Store, name: Str) -> Workshop? {
   id = try store.read_note(name, :workshop)
-  if is_id(id) { Workshop { store, name, id } } else { none }
+  if not is_id(id) { return none }
+  Workshop { store, name, id, around: ids_around(store.work_folder(name, id)) }
 }
 
 fn Workshop.folder(self) -> Path { @store.work_folder(@name, @id) }
@@ -46,12 +51,14 @@ pub fn Workshop.scratch(self) -> Path { "{@folder()}/tmp" }
 
 fn Workshop.reports(self) -> Path { "{@folder()}/reports" }
 
-fn Workshop.ids_around(self) -> Text {
-  io.read_text("{@folder()}/around") catch io.Error { reason: :missing, .. } { "" }
+// Reads the file `around` in a workshop's folder. The outermost build has none.
+fn ids_around(folder: Path) -> List<Text> {
+  saved = io.read_text("{folder}/around") catch io.Error { reason: :missing, .. } { return [] }
+  saved.words().map(id => "{id}")
 }
 
 // The IDs of the workshops that a call in this build is within.
-pub fn Workshop.ids_within(self) -> List<Text> { @ids_around().words().map(id => "{id}") + [@id] }
+pub fn Workshop.ids_within(self) -> List<Text> { @around + [@id] }
 
 // The IDs of the workshops, in any store, whose scratch folders are on the way to `inputs`.
 pub fn lenders_of(inputs: [Followed]) -> List<Text> {
@@ -72,7 +79,7 @@ pub fn lenders_of(inputs: [Followed]) -> List<Text> {
 // Whether it's in the scratch folder of this build, or of one inside it.
 fn Workshop.is_scratch(self, real_path: Str) -> Bool {
   [name, id, "tmp", ..] = @store.names_below_work(real_path) else return false
-  id == @id or (is_id(id) and Workshop { store: @store, name, id }.ids_around().words().has(@id))
+  id == @id or (is_id(id) and ids_around(@store.work_folder(name, id)).has(@id))
 }
 
 // Returns the inputs as this build follows them. A scratch file is left out, and a way that leads

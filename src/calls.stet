@@ -1,0 +1,25 @@
+// One call of the tool, once it has looked at its inputs and found its place.
+import ./recipe { Key }
+import ./request { Request }
+import ./store { Store }
+import ./workshop { Workshop }
+
+// `key` says which file the request is for, given the inputs that this call saw.
+pub data Call { store: Store, request: Request, key: Key, parent: Parent? }
+
+// The build that a call is part of. It has no workshop if it has ended, and the call outlived it.
+pub data Parent { name: Text, workshop: Workshop? }
+
+pub fn Parent.find(store: Store, name: Str) -> Parent {
+  Parent { name, workshop: Workshop.current(store, name) }
+}
+
+// Whether each of these workshops is that of this call's parent, or of a build around its parent.
+pub fn Call.is_within(self, workshop_ids: [Text]) -> Bool {
+  claim result == every id in workshop_ids {
+    @parent?.workshop is some(own) and (id == own.id or own.around.has(id))
+  }
+
+  within = @parent?.workshop?.ids_within() else []
+  workshop_ids.all(id => within.has(id))
+}
