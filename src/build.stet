@@ -11,7 +11,7 @@ import ./inputs
 import ./lookout { Lookout }
 import ./recipe
 import ./rounds { Failure, Outcome, Round }
-import ./store { Store }
+import ./shelf { Shelf }
 import ./tail { Tail }
 import ./workshop { Report, Workshop, lenders_of }
 
@@ -28,9 +28,7 @@ Problem is Shown {
 
 // `turn` is the lock on the output's name.
 pub fn attempt(call: Call, round: Round, turn: io.File) -> Outcome {
-  claim if result is :built(made) {
-    Store.publish(call.store, _, call.key, made.id, call.request.name, _) returned _
-  }
+  claim if result is :built(made) { Shelf.publish(call.shelf(), _, made.id, _) returned _ }
 
   claim result is not :found(_)
 
@@ -61,9 +59,9 @@ fn make(
   edit reported: Report,
 ) -> Edition {
   // A draft is published only under the key of the inputs that were seen before its command ran,
-  claim before Store.publish(key: published) {
+  claim before Shelf.publish(shelf, _, _, _) {
     last inputs.survey(call.request.all_inputs()) returned seen
-      and published == recipe.key(call.request, seen)
+      and shelf.key == recipe.key(call.request, seen)
   }
 
   claim before command.run(_, _, _, _, _, _) { inputs.survey returned _ }
@@ -76,7 +74,7 @@ fn make(
   }
 
   // only if that command succeeded and wrote a regular file, which no other name can change,
-  claim before Store.publish(_, draft, _, _, _, _) {
+  claim before Shelf.publish(_, draft, _, _) {
     last command.run(_, call.request, draft, _, _, _) returned none
       and last file_details.metadata(draft, false) returned some(found)
       and found.kind is :file
@@ -84,7 +82,7 @@ fn make(
   }
 
   // and only if those inputs were found unchanged after it.
-  claim before Store.publish(_, _, _, _, _, _) {
+  claim before Shelf.publish(_, _, _, _) {
     last inputs.survey returned seen
       and last inputs.first_changed(call.request.all_inputs(), seen) returned none
   }
@@ -99,7 +97,7 @@ fn make(
   }
 
   claim before Lookout.stop(_) { inputs.first_changed returned _ }
-  claim before Store.publish(_, _, _, _, _, _) {
+  claim before Shelf.publish(_, _, _, _) {
     every lookout.start(_, _, _) returned started {
       if started is not none { last Lookout.first_disturbed returned none }
     }
@@ -142,11 +140,9 @@ fn make(
   claim before editions.add(added, _, kept) { identical(added, call) and kept.replaces is none }
 
   // A caller that joined before the seal can count on the file being finished after it came.
-  claim before Store.publish(_, _, _, _, _, _) { Round.seal returned _ }
+  claim before Shelf.publish(_, _, _, _) { Round.seal returned _ }
 
-  claim if succeeds {
-    Store.publish(call.store, _, call.key, result.id, call.request.name, _) returned _
-  }
+  claim if succeeds { Shelf.publish(call.shelf(), _, result.id, _) returned _ }
 
   paths = call.request.all_inputs()
   before = inputs.survey(paths)

@@ -1,6 +1,7 @@
 // One call of the tool, once it has looked at its inputs and found its place.
 import ./recipe { Key }
 import ./request { Request }
+import ./shelf { Shelf }
 import ./store { Store }
 import ./workshop { Workshop }
 
@@ -12,6 +13,13 @@ pub data Parent { name: Text, workshop: Workshop? }
 
 pub fn Parent.find(store: Store, name: Str) -> Parent {
   Parent { name, workshop: Workshop.current(store, name) }
+}
+
+// Where the files that this call asks for are kept.
+pub fn Call.shelf(self) -> Shelf {
+  claim identical(result.store, @store) and result.key == @key and result.name == @request.name
+
+  Shelf { store: @store, key: @key, name: @request.name }
 }
 
 // Whether each of these workshops is that of this call's parent, or of a build around its parent.

@@ -6,9 +6,7 @@ import io
 import ./calls { Call }
 import ./followed { Checker, Followed, were_found_same }
 import ./inputs { Contents }
-import ./recipe { Key }
-import ./request { Name }
-import ./store { EditionId, Store, edition_id, place_of }
+import ./shelf { EditionId, Shelf, edition_id, place_of }
 import ./workshop
 
 // Only an older version wrote `replaces`. Its fresh editions have no mark, and replace just that
@@ -44,25 +42,24 @@ pub fn Edition.is_for(self, call: Call) -> Bool {
 }
 
 // A mark or a record only replaces an edition if its own file was found.
-spec fn was_found_replaced(store: Store, key: Key, id: EditionId, name: Name) -> Bool {
-  (any Store.is_marked_fresh(_, _, fresh) returned true {
-    fresh.number >= id.number and Store.has_finished(store, key, fresh, name) returned true
+spec fn was_found_replaced(shelf: Shelf, id: EditionId) -> Bool {
+  (any Shelf.is_marked_fresh(_, fresh) returned true {
+    fresh.number >= id.number and Shelf.has_finished(shelf, fresh) returned true
   })
-    or any read_record(_, _, newer) returned some(record) {
-      record.replaces == id and Store.has_finished(store, key, newer, name) returned true
+    or any read_record(_, newer) returned some(record) {
+      record.replaces == id and Shelf.has_finished(shelf, newer) returned true
     }
 }
 
-spec fn was_no_fresh_file(store: Store, key: Key, id: EditionId, name: Name) -> Bool {
-  Store.has_finished(store, key, id, name) returned false
-    or Store.is_marked_fresh(store, key, id) returned false
+spec fn was_no_fresh_file(shelf: Shelf, id: EditionId) -> Bool {
+  Shelf.has_finished(shelf, id) returned false or Shelf.is_marked_fresh(shelf, id) returned false
 }
 
-spec fn was_ruled_out(store: Store, key: Key, id: EditionId, name: Name) -> Bool {
-  Store.has_finished(store, key, id, name) returned false
-    or read_record(store, key, id) returned none
-    or was_found_replaced(store, key, id, name)
-    or any read_record(_, _, own) returned some(record) {
+spec fn was_ruled_out(shelf: Shelf, id: EditionId) -> Bool {
+  Shelf.has_finished(shelf, id) returned false
+    or read_record(shelf, id) returned none
+    or was_found_replaced(shelf, id)
+    or any read_record(_, own) returned some(record) {
       own == id and Checker.first_changed(_, record.followed) returned some(_)
     }
     or any Edition.is_for(lent, _) returned false { lent.id == id }
@@ -71,14 +68,10 @@ spec fn was_ruled_out(store: Store, key: Key, id: EditionId, name: Name) -> Bool
 // Returns the newest edition whose followed inputs are all the same, that hasn't been replaced, and
 // that's for `call`.
 pub fn find(call: Call) -> Edition? {
-  spec store = call.store
-  spec key = call.key
-  spec name = call.request.name
-
   // Its file is there, and each input that its own record follows was found to be the same.
   claim if succeeds and result is some(edition) {
-    Store.has_finished(store, key, edition.id, name) returned true
-      and last read_record(store, key, edition.id) returned some(record)
+    Shelf.has_finished(call.shelf(), edition.id) returned true
+      and last read_record(call.shelf(), edition.id) returned some(record)
       and record.followed == edition.followed
       and record.lenders == edition.lenders
       and were_found_same(edition.followed)
@@ -88,27 +81,28 @@ pub fn find(call: Call) -> Edition? {
 
   // No newer file is a fresh one.
   claim if succeeds and result is some(edition) {
-    last Store.edition_ids(store, key) returned ids and every id in ids {
-      id.number <= edition.id.number or was_no_fresh_file(store, key, id, name)
+    last Shelf.edition_ids(call.shelf()) returned ids and every id in ids {
+      id.number <= edition.id.number or was_no_fresh_file(call.shelf(), id)
     }
   }
 
   // Nothing that a failed or killed build left behind hides an edition that fits.
   claim if succeeds and result is none {
-    last Store.edition_ids(store, key) returned ids
-      and every id in ids { was_ruled_out(store, key, id, name) }
+    last Shelf.edition_ids(call.shelf()) returned ids
+      and every id in ids { was_ruled_out(call.shelf(), id) }
   }
 
+  shelf = call.shelf()
   var checker = Checker.new(), replaced = Set<EditionId>()
-  listed = call.store.edition_ids(call.key)
+  listed = shelf.edition_ids()
   for at, id in listed {
-    invariant every gone in replaced { was_found_replaced(store, key, gone, name) }
-    invariant every passed in listed[..at] { was_ruled_out(store, key, passed, name) }
-    invariant every passed in listed[..at] { was_no_fresh_file(store, key, passed, name) }
+    invariant every gone in replaced { was_found_replaced(shelf, gone) }
+    invariant every passed in listed[..at] { was_ruled_out(shelf, passed) }
+    invariant every passed in listed[..at] { was_no_fresh_file(shelf, passed) }
 
-    if not call.store.has_finished(call.key, id, call.request.name) { continue }
+    if not shelf.has_finished(id) { continue }
 
-    if read_record(call.store, call.key, id) is some(record) {
+    if read_record(shelf, id) is some(record) {
       if record.replaces is some(earlier) { replaced.add(earlier) }
       if not replaced.has(id) and checker.first_changed(record.followed) is none {
         edition = Edition { id, followed: record.followed, lenders: record.lenders }
@@ -116,36 +110,34 @@ pub fn find(call: Call) -> Edition? {
       }
     }
 
-    if call.store.is_marked_fresh(call.key, id) { break }
+    if shelf.is_marked_fresh(id) { break }
   }
 
   none
 }
 
 // Returns a number above that of each edition that's finished by now, whether or not it fits.
-pub fn next_number(store: Store, key: Key, name: Name) -> Int {
+pub fn next_number(shelf: Shelf) -> Int {
   claim if succeeds {
-    last Store.edition_ids(store, key) returned ids and every id in ids {
-      id.number < result or Store.has_finished(store, key, id, name) returned false
+    last Shelf.edition_ids(shelf) returned ids and every id in ids {
+      id.number < result or Shelf.has_finished(shelf, id) returned false
     }
   }
 
-  newest = store.edition_ids(key).first_where(id => store.has_finished(key, id, name))
+  newest = shelf.edition_ids().first_where(id => shelf.has_finished(id))
   (newest?.number else 0) + 1
 }
 
 // Makes `draft` the newest edition. The caller has to hold the lock on its name.
 pub fn add(call: Call, draft: Path, record: Record) -> Edition {
-  claim before Store.publish(record: saved) { bytes.try_decode<Record>(saved) == record }
+  claim before Shelf.publish(record: saved) { bytes.try_decode<Record>(saved) == record }
 
   // When the file arrives, it's marked just if it's fresh.
-  claim before Store.publish(id: published) {
+  claim before Shelf.publish(id: published) {
     if call.request.is_fresh {
-      Store.mark_fresh(call.store, call.key, published) returned _
-        and Store.unmark_fresh never called
+      Shelf.mark_fresh(call.shelf(), published) returned _ and Shelf.unmark_fresh never called
     } else {
-      Store.unmark_fresh(call.store, call.key, published) returned _
-        and Store.mark_fresh never called
+      Shelf.unmark_fresh(call.shelf(), published) returned _ and Shelf.mark_fresh never called
     }
   }
 
@@ -155,30 +147,27 @@ pub fn add(call: Call, draft: Path, record: Record) -> Edition {
 
   // The only record that it removes is that of the edition that it failed to publish.
   claim before io.remove(path, _) {
-    (any Store.publish(id: own_id) failed _ {
-      identical(path, call.store.record_file(call.key, own_id))
-    })
-      or any Store.is_marked_fresh(id: own_id) returned true {
-        identical(path, call.store.fresh_mark(call.key, own_id))
+    (any Shelf.publish(id: own_id) failed _ { identical(path, call.shelf().record_file(own_id)) })
+      or any Shelf.is_marked_fresh(id: own_id) returned true {
+        identical(path, call.shelf().fresh_mark(own_id))
       }
   }
 
   // Nor does it take the mark off an earlier one.
-  claim before Store.unmark_fresh(id: unmarked) {
-    last next_number(call.store, call.key, call.request.name) returned next
-      and unmarked.number == next
+  claim before Shelf.unmark_fresh(id: unmarked) {
+    last next_number(call.shelf()) returned next and unmarked.number == next
   }
 
-  (store, key, name, is_fresh) = (call.store, call.key, call.request.name, call.request.is_fresh)
+  (shelf, is_fresh) = (call.shelf(), call.request.is_fresh)
   saved = bytes.encode(record)
-  id = edition_id(next_number(store, key, name), saved)
+  id = edition_id(next_number(shelf), saved)
 
   // A fresh builder that was killed may have left a mark with this very ID.
-  if is_fresh { store.mark_fresh(key, id) } else { store.unmark_fresh(key, id) }
+  if is_fresh { shelf.mark_fresh(id) } else { shelf.unmark_fresh(id) }
 
-  store.publish(draft, key, id, name, saved) catch e {
+  shelf.publish(draft, id, saved) catch e {
     // The file has arrived if only the last sync failed, but a failed build replaces nothing.
-    if is_fresh { withdraw(store, key, id) }
+    if is_fresh { withdraw(shelf, id) }
     fail e
   }
 
@@ -186,10 +175,10 @@ pub fn add(call: Call, draft: Path, record: Record) -> Edition {
 }
 
 // Its file stays, since another caller may have been given the path.
-fn withdraw(store: Store, key: Key, id: EditionId) {
+fn withdraw(shelf: Shelf, id: EditionId) {
   {
-    store.unmark_fresh(key, id)
-    io.remove(store.record_file(key, id))
+    shelf.unmark_fresh(id)
+    io.remove(shelf.record_file(id))
   } catch e {
     Log.line("build-once: can't withdraw the new file: {e}")
   }
@@ -197,14 +186,14 @@ fn withdraw(store: Store, key: Key, id: EditionId) {
 
 // Returns none unless `path` leads to a finished file. That may be in any store.
 pub fn record_of(path: Path) -> Record? {
-  place = try place_of(io.real_path(path))
-  record = try read_record(place.store, place.key, place.id)
-  if record.name == place.name and io.stat(path)?.kind == :file { record } else { none }
+  (shelf, id) = try place_of(io.real_path(path))
+  record = try read_record(shelf, id)
+  if record.name == shelf.name and io.stat(path)?.kind == :file { record } else { none }
 }
 
 // Returns none if it's missing, or isn't the one that the edition was named for.
-fn read_record(store: Store, key: Key, id: EditionId) -> Record? {
-  path = store.record_file(key, id)
+fn read_record(shelf: Shelf, id: EditionId) -> Record? {
+  path = shelf.record_file(id)
   file = file_details.open_regular_file(path) catch io.Error { reason: :missing, .. } {
     return none
   }

@@ -2,6 +2,7 @@ import server/scenarios { read_file_bytes, remove_file, run_command, write_file 
 import ./calls { Parent }
 import ./request
 import ./scene { marks, path_of, received, with_tool }
+import ./store { Store }
 import ./workshop { Workshop }
 
 with scenarios
@@ -57,7 +58,7 @@ fn publish(kept: Store, number: Int, record: Record) -> EditionId {
   saved = bytes.encode(record)
   id = edition_id(number, saved)
   write_file("draft", "")
-  kept.publish("draft", "key", id, "a", saved)
+  call_for_a(kept).shelf().publish("draft", id, saved)
   id
 }
 

@@ -12,12 +12,13 @@ import ./links
 import ./request { Request }
 import ./rounds
 import ./sharing
+import ./shelf { Shelf }
 import ./store { Build, InTheWay, Store }
 import ./waits
 import ./workshop { Workshop }
 
 // The claims on the listed functions say when a file may be published or a wait recorded.
-claim never uses Store.publish except [build.make]
+claim never uses Shelf.publish except [build.make]
 claim never uses build.make except [sharing.lead]
 claim never uses waits.write except [waits.record]
 
@@ -32,6 +33,7 @@ claim never uses store.remove_by_force except [Store.discard_drafts]
 
 // No store is made or used but the one that `answer` has checked.
 claim never uses Store.open except [answer]
+claim never uses Store.at except [shelf.place_of]
 
 // A caller only waits for a build in two places, which the claims on `sharing.take_part` cover.
 claim never uses store.wait_for_lock except [rounds.Round.wait, Store.lock_name, Store.lock]

@@ -7,10 +7,11 @@ import ./command
 import ./editions { Edition }
 import ./followed
 import ./inputs
-import ./recipe { Key }
+import ./recipe
 import ./request { Request }
 import ./rounds { Outcome, Round }
-import ./store { EditionId, Store }
+import ./shelf { EditionId, Shelf }
+import ./store { Store }
 import ./waits
 import ./workshop { Report, Workshop }
 
@@ -18,9 +19,9 @@ import ./workshop { Report, Workshop }
 pub data UnreportedFailure { failure: rounds.Failure, error: io.Error }
 
 // This caller found the output in its place, or put it there.
-spec fn saw_published(call: Call, key: Key, id: EditionId) -> Bool {
-  Store.has_finished(call.store, key, id, call.request.name) returned true
-    or Store.publish(call.store, _, key, id, call.request.name, _) returned _
+spec fn saw_published(call: Call, id: EditionId) -> Bool {
+  Shelf.has_finished(call.shelf(), id) returned true
+    or Shelf.publish(call.shelf(), _, id, _) returned _
 }
 
 spec fn may_have(call: Call, edition: Edition) -> Bool {
@@ -49,11 +50,10 @@ pub fn obtain(store: Store, request: Request, parent: Parent?) -> Path {
   // The path is that of an edition for this request and the inputs that it saw.
   claim if succeeds {
     any inputs.survey(paths) returned seen {
-      own_key = recipe.key(request, seen)
       paths == request.all_inputs()
         and last share(call) returned edition
-        and call.key == own_key
-        and identical(result, store.finished(own_key, edition.id, request.name))
+        and call.key == recipe.key(request, seen)
+        and identical(result, call.shelf().finished(edition.id))
     }
   }
 
@@ -66,10 +66,10 @@ pub fn obtain(store: Store, request: Request, parent: Parent?) -> Path {
   // any.
   claim if succeeds and request.is_fresh {
     last share(call) returned edition
-      and (edition.was_built_fresh or Store.mark_fresh(store, call.key, edition.id) returned _)
+      and (edition.was_built_fresh or Shelf.mark_fresh(call.shelf(), edition.id) returned _)
   }
 
-  claim before Store.mark_fresh(_, _, _) { request.is_fresh }
+  claim before Shelf.mark_fresh(_, _) { request.is_fresh }
 
   // It gets no path if its own build failed, or if it's told that another's did.
   claim if succeeds {
@@ -109,7 +109,7 @@ pub fn obtain(store: Store, request: Request, parent: Parent?) -> Path {
   workshop = parent?.workshop
   paths = request.all_inputs()
   seen = inputs.survey(paths)
-  key = recipe.key(request, seen)
+  call = Call { store, request, key: recipe.key(request, seen), parent }
   own = if workshop is some(outer) {
     outer.without_scratch(followed.as_seen(paths, seen))
   } else {
@@ -118,7 +118,7 @@ pub fn obtain(store: Store, request: Request, parent: Parent?) -> Path {
 
   pass_on(workshop, Report { inputs: own })
 
-  edition = share(Call { store, request, key, parent }) catch rounds.Failure(failure) {
+  edition = share(call) catch rounds.Failure(failure) {
     {
       pass_on(workshop, failure.reported)
 
@@ -133,10 +133,10 @@ pub fn obtain(store: Store, request: Request, parent: Parent?) -> Path {
 
   // A fresh call may have shared a plain call's build, whose file then replaces the earlier ones
   // too.
-  if request.is_fresh and not edition.was_built_fresh { store.mark_fresh(key, edition.id) }
+  if request.is_fresh and not edition.was_built_fresh { call.shelf().mark_fresh(edition.id) }
 
   pass_on(workshop, Report { inputs: edition.followed })
-  store.finished(key, edition.id, request.name)
+  call.shelf().finished(edition.id)
 }
 
 fn pass_on(workshop: Workshop?, report: Report) {
@@ -155,11 +155,8 @@ fn share(call: Call) -> Edition {
   // A fresh call's edition is newer than all that were finished at some point in this call, or else
   // it was built in a round that hadn't been sealed when this caller joined.
   claim if succeeds and call.request.is_fresh {
-    (any editions.next_number(used, counted, name) returned next {
-      identical(used, call.store)
-        and counted == call.key
-        and name == call.request.name
-        and result.id.number >= next
+    (any editions.next_number(counted) returned next {
+      identical(counted, call.shelf()) and result.id.number >= next
     })
       or any Round.wait(round) returned some(:built(told)) {
         round.key == call.key and not round.is_late and told == result
@@ -184,12 +181,7 @@ fn share(call: Call) -> Edition {
   claim before take_part(given, _) { identical(given, call) }
 
   // A fresh call is like any other, except that it won't take an edition that's finished by now.
-  min_number = if call.request.is_fresh {
-    editions.next_number(call.store, call.key, call.request.name)
-  } else {
-    0
-  }
-
+  min_number = if call.request.is_fresh { editions.next_number(call.shelf()) } else { 0 }
   loop {
     if usable_edition(call, min_number) is some(edition) { return edition }
     if take_part(call, min_number) is some(edition) { return edition }
@@ -209,7 +201,7 @@ fn take_part(call: Call, min_number: Int) -> Edition? {
   // The edition has been published, as this caller saw for itself or was told in the round for that
   // key. It only believes a round that it joined before the seal.
   claim if succeeds and result is some(edition) {
-    saw_published(call, call.key, edition.id)
+    saw_published(call, edition.id)
       or any Round.wait(round) returned some(:built(told)) {
         round.key == call.key and not round.is_late and told == edition
       }
@@ -220,7 +212,9 @@ fn take_part(call: Call, min_number: Int) -> Edition? {
 
   // A builder only tells its round that a file is there if it saw that.
   claim before Round.end(round, _, outcome) {
-    if outcome is :built(edition) | :found(edition) { saw_published(call, round.key, edition.id) }
+    if outcome is :built(edition) | :found(edition) {
+      round.key == call.key and saw_published(call, edition.id)
+    }
   }
 
   // A call from a build has its wait on record when it starts to wait for a builder, and for its
@@ -266,9 +260,8 @@ fn lead(call: Call, round: Round, min_number: Int) -> Outcome {
       }
   }
 
-  claim before Store.publish(_, _, published, _, name, _) {
-    published == call.key
-      and name == call.request.name
+  claim before Shelf.publish(shelf, _, _, _) {
+    identical(shelf, call.shelf())
       and after Store.lock_name(_, _) returned _ {
         last editions.find(call) returned found
           and if found is some(earlier) { earlier.id.number < min_number }
@@ -282,7 +275,7 @@ fn lead(call: Call, round: Round, min_number: Int) -> Outcome {
   claim never uses FileControl.flock except [Store.lock_name, Store.lock]
 
   // A build is never told where its output will end up, so it can't write a part of it there.
-  claim never uses Store.finished except [Store.has_finished, Store.publish]
+  claim never uses Shelf.finished except [Shelf.has_finished, Shelf.publish]
 
   claim if succeeds and result is :built(edition) | :found(edition) { may_have(call, edition) }
 

@@ -1,8 +1,6 @@
 // The folder that callers share.
 //
-//   done/KEY/ED/NAME      A finished output. It arrives by a rename, and is never replaced.
-//   done/KEY/ED.inputs    The record of what that edition was made from.
-//   done/KEY/ED.fresh     Says that its file, while it's there, replaces all the editions before it.
+//   done/KEY/             The finished outputs for one key. See shelf.stet.
 //   work/NAME/ID/NAME     A draft, which a command is writing.
 //   work/NAME/builder     Says which process started that command.
 //   work/NAME/workshop    Says which ID's folder that command shares with its calls.
@@ -19,7 +17,6 @@
 import codec
 import file_details
 import io
-import sha256
 import system
 import ./recipe { Key, is_key }
 import ./request { Name }
@@ -33,6 +30,9 @@ pub fn Store.open(folder: Path) -> Store {
   for section in sections { io.make_folders("{folder}/{section}") }
   Store { root: system.any_path(io.real_path(folder)) }
 }
+
+// For a store that a path leads into. Nothing is made or checked.
+pub fn Store.at(real_path: Path) -> Store { Store { root: real_path } }
 
 // Whether opening `folder` would give this store. It creates nothing.
 pub fn Store.is_at(self, folder: Path) -> Bool {
@@ -135,85 +135,6 @@ pub fn LockedStore.wait_files(self, of_key: Key? = none) -> List<Path> {
 fn key_of_wait(file_name: Str) -> Key? {
   (key, some(id)) = file_name.cut('.') else return none
   if is_key(key) and is_id(id) { key } else { none }
-}
-
-// The number puts a key's editions in order. The fingerprint is that of the edition's record, so
-// even after a power cut has lost a file, its path isn't used for one with other inputs.
-pub data EditionId { number: Int, fingerprint: Text }
-
-pub fn edition_id(number: Int, record: [u8]) -> EditionId {
-  EditionId { number, fingerprint: codec.hex(sha256.sha256(record)[..id_bytes]) }
-}
-
-fn EditionId.file_name(self) -> Text { "{@number}-{@fingerprint}" }
-
-fn parse_edition_id(file_name: Str) -> EditionId? {
-  (digits, some(fingerprint)) = file_name.cut('-') else return none
-  id = EditionId { number: try Size.of(try digits.to_int()), fingerprint }
-  if is_id(fingerprint) and id.file_name() == file_name { id } else { none }
-}
-
-// The newest comes first. One whose builder was killed may have no file.
-pub fn Store.edition_ids(self, key: Key) -> List<EditionId> {
-  claim if succeeds {
-    every i in 0..result.size {
-      result[i].number >= 0 and every j in i..result.size { result[j].number <= result[i].number }
-    }
-  }
-
-  names = io.list_names("{@root}/done/{key}") catch io.Error { reason: :missing, .. } { return [] }
-  names.filter_map(name => parse_edition_id(name)).sorted_by(id => id.number).reversed()
-}
-
-fn Store.edition_folder(self, key: Key, id: EditionId) -> Path {
-  "{@root}/done/{key}/{id.file_name()}"
-}
-
-pub fn Store.record_file(self, key: Key, id: EditionId) -> Path {
-  "{@root}/done/{key}/{id.file_name()}.inputs"
-}
-
-pub fn Store.fresh_mark(self, key: Key, id: EditionId) -> Path {
-  "{@root}/done/{key}/{id.file_name()}.fresh"
-}
-
-pub fn Store.is_marked_fresh(self, key: Key, id: EditionId) -> Bool {
-  io.exists(@fresh_mark(key, id))
-}
-
-pub fn Store.mark_fresh(self, key: Key, id: EditionId) {
-  io.make_folders("{@root}/done/{key}")
-  io.save(@fresh_mark(key, id), "")
-}
-
-pub fn Store.unmark_fresh(self, key: Key, id: EditionId) {
-  if @is_marked_fresh(key, id) { io.remove(@fresh_mark(key, id)) }
-}
-
-pub fn Store.finished(self, key: Key, id: EditionId, name: Name) -> Path {
-  "{@edition_folder(key, id)}/{name}"
-}
-
-// What the path of a finished file says.
-pub data Place { store: Store, key: Key, id: EditionId, name: Text }
-
-pub fn place_of(real_path: Str) -> Place? {
-  (edition_folder, some(name)) = real_path.cut_last('/') else return none
-  (key_folder, some(edition)) = edition_folder.cut_last('/') else return none
-  (section, some(key)) = key_folder.cut_last('/') else return none
-  root = system.any_path(try section.strip_suffix("/done"))
-  if not is_key(key) { return none }
-  Place { store: Store { root }, key, id: try parse_edition_id(edition), name }
-}
-
-pub fn Store.has_finished(self, key: Key, id: EditionId, name: Name) -> Bool {
-  claim if succeeds {
-    last io.exists(path) returned found
-      and identical(path, @finished(key, id, name))
-      and result == found
-  }
-
-  io.exists(@finished(key, id, name))
 }
 
 // Returns a path for a command to write to. It has never been used, so a process that survives from
@@ -361,28 +282,7 @@ fn remove_by_force(top: Path) {
   }
 }
 
-// The rename syncs the draft first, so not even a power cut leaves a part of it as finished.
-pub fn Store.publish(self, draft: Path, key: Key, id: EditionId, name: Name, record: [u8]) {
-  claim never uses files except [io.make_folders, io.save, io.rename_new]
-  claim before io.rename_new(from, to, is_durable) {
-    identical(from, draft) and identical(to, @finished(key, id, name)) and is_durable
-  }
-
-  // Nor does it leave the file without its record.
-  claim before io.rename_new(_, _, _) {
-    last io.save(path, saved, true) returned _
-      and identical(path, @record_file(key, id))
-      and saved == record
-  }
-
-  claim if succeeds { io.rename_new returned _ }
-
-  io.make_folders(@edition_folder(key, id))
-  io.save(@record_file(key, id), record)
-  io.rename_new(draft, @finished(key, id, name))
-}
-
-const id_bytes = 16
+pub const id_bytes = 16
 
 pub fn unique_id() -> Text { codec.hex(Random.bytes(id_bytes)) }
 

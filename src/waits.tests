@@ -1,6 +1,7 @@
 import system { FakeDisk }
 import ./editions { Edition }
 import ./rounds
+import ./shelf { edition_id }
 import ./store { Store }
 
 with Fs, Disk, FileInfo, FileControl = FakeDisk.new()
@@ -12,7 +13,7 @@ const b2: Key = "b2".repeat(32)
 const a_for_b = Wait { waiter: "a", wanted: "b" }
 const b_for_a = Wait { waiter: "b", wanted: "a" }
 
-const built: rounds.Outcome = :built(Edition { id: store.edition_id(1, "") })
+const built: rounds.Outcome = :built(Edition { id: edition_id(1, "") })
 
 test "a wait counts until its caller is gone, and a refused one never does" {
   kept = Store.open("store").lock()
