@@ -9,13 +9,14 @@ import unix
 import ./command
 import ./request { Name }
 import ./store { Build, Store, build_locked_by }
+import ./work { WorkArea }
 
 // `identity` has the start time as well as the ID, which the system may use again.
 data Relative { pid: Int, identity: Text, parent: Int }
 
-pub fn note_builder(store: Store, name: Name) {
+pub fn note_builder(area: WorkArea) {
   me = look_up(Process.pid()) else return
-  store.write_note(name, :builder, me.identity)
+  area.write_note(:builder, me.identity)
 }
 
 // Returns the build that the system shows to have started this call, whichever store that's in.
@@ -71,15 +72,17 @@ fn run_by(relative: Relative) -> Build? {
   descriptors = io.list_names("/proc/{relative.pid}/fd") catch _ { return none }
   for descriptor in descriptors.filter_map(name => name.to_int()) {
     build = lock_at("{relative.pid}", descriptor) else continue
-    if builder_of(build.store, build.name) == relative.identity { return build }
+    if builder_of(WorkArea { store: build.store, name: build.name }) == relative.identity {
+      return build
+    }
   }
 
   none
 }
 
 // A file that can't be read may be the user's, which mustn't stop the calls for other names.
-fn builder_of(store: Store, name: Str) -> Text? {
-  store.read_note(name, :builder) catch io.Error { reason: :denied, .. } { return none }
+fn builder_of(area: WorkArea) -> Text? {
+  area.read_note(:builder) catch io.Error { reason: :denied, .. } { return none }
 }
 
 // For a call that a server makes for a build, or one that can't see /proc.
@@ -104,8 +107,8 @@ fn named_by_variable(store: Store) -> Text? {
 
 fn nearest_builder(store: Store) -> Text? {
   var names_by_builder = Map<Text, Text>()
-  for name in store.names_with_drafts() {
-    if builder_of(store, name) is some(identity) { names_by_builder[identity] = name }
+  for area in work.areas_in(store) {
+    if builder_of(area) is some(identity) { names_by_builder[identity] = area.name }
   }
 
   for relative in lineage() {

@@ -3,7 +3,7 @@ import file_details
 import io
 import tasks
 import ./ancestry
-import ./calls { Call }
+import ./calls { Call, Parent }
 import ./command
 import ./editions { Edition, Record }
 import ./followed { Checker, were_found_same }
@@ -114,7 +114,7 @@ fn make(
   claim before command.run(used, _, _, _, lent, _) {
     lent.handle == turn.handle
       and identical(used, call.store)
-      and ancestry.note_builder(call.store, call.request.name) returned _
+      and ancestry.note_builder(call.work_area()) returned _
   }
 
   // The edition follows all that its command's calls reported. Each of those was found to be the
@@ -152,17 +152,19 @@ fn make(
 
   if not before.is_empty() { inputs.wait_for_tick() }
 
-  draft = call.store.new_draft(call.request.name)
+  area = call.work_area()
+  draft = area.new_draft()
 
   // The parent's workshop is looked up again, since its builder may have been replaced by now.
-  outer = if call.parent is some(parent) { Workshop.current(call.store, parent.name) } else { none }
-  workshop = Workshop.open(call.store, call.request.name, outer)
-  ancestry.note_builder(call.store, call.request.name)
-  watch = if before.is_empty() {
-    none
+  outer = if call.parent is some(parent) {
+    Parent.find(call.store, parent.name).workshop
   } else {
-    lookout.start(paths, before, call.store.new_work_folder(call.request.name))
+    none
   }
+
+  workshop = Workshop.open(area, outer)
+  ancestry.note_builder(area)
+  watch = if before.is_empty() { none } else { lookout.start(paths, before, area.new_folder()) }
 
   (_, disturbed) = tasks.all(
     () => {
@@ -184,7 +186,7 @@ fn make(
   if checker.first_changed(reported.inputs) is some(input) { fail changed(input.given) }
 
   lenders = lenders_of(reported.inputs)
-  call.store.detach(draft, call.request.name)
+  area.detach(draft)
   made = file_details.metadata(draft, follow: false) else fail no_output
   if made.kind is not :file { fail no_output }
   if made.links > 1 {

@@ -3,6 +3,7 @@ import ./recipe { Key }
 import ./request { Request }
 import ./shelf { Shelf }
 import ./store { Store }
+import ./work { WorkArea }
 import ./workshop { Workshop }
 
 // `key` says which file the request is for, given the inputs that this call saw.
@@ -12,7 +13,7 @@ pub data Call { store: Store, request: Request, key: Key, parent: Parent? }
 pub data Parent { name: Text, workshop: Workshop? }
 
 pub fn Parent.find(store: Store, name: Str) -> Parent {
-  Parent { name, workshop: Workshop.current(store, name) }
+  Parent { name, workshop: Workshop.current(WorkArea { store, name }) }
 }
 
 // Where the files that this call asks for are kept.
@@ -20,6 +21,13 @@ pub fn Call.shelf(self) -> Shelf {
   claim identical(result.store, @store) and result.key == @key and result.name == @request.name
 
   Shelf { store: @store, key: @key, name: @request.name }
+}
+
+// Where this call works if it builds.
+pub fn Call.work_area(self) -> WorkArea {
+  claim identical(result.store, @store) and result.name == @request.name
+
+  WorkArea { store: @store, name: @request.name }
 }
 
 // Whether each of these workshops is that of this call's parent, or of a build around its parent.

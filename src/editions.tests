@@ -3,6 +3,7 @@ import ./calls { Parent }
 import ./request
 import ./scene { marks, path_of, received, with_tool }
 import ./store { Store }
+import ./work { WorkArea }
 import ./workshop { Workshop }
 
 with scenarios
@@ -41,7 +42,7 @@ fn call_for_a(kept: Store, parent: Parent? = none) -> Call {
 test "an older version's edition is only for calls within the scratch folder that it follows" {
   with_tool(() => {
     kept = Store.open("store")
-    lender = Workshop.open(kept, "debug", none)
+    lender = Workshop.open(WorkArea { store: kept, name: "debug" }, none)
     path = "{lender.scratch().display()}/conf"
     write_file(path, "debug")
     edition = Edition {

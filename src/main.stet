@@ -13,8 +13,9 @@ import ./request { Request }
 import ./rounds
 import ./sharing
 import ./shelf { Shelf }
-import ./store { Build, InTheWay, Store }
+import ./store { Build, Store }
 import ./waits
+import ./work { InTheWay, WorkArea }
 import ./workshop { Workshop }
 
 // The claims on the listed functions say when a file may be published or a wait recorded.
@@ -28,8 +29,8 @@ claim never uses rounds.clear_away except [rounds.join, rounds.Round.end]
 
 // The store may have the user's files in it, so only one function removes a tree. Its claim says
 // which.
-claim never uses io.remove_tree except [store.remove_by_force]
-claim never uses store.remove_by_force except [Store.discard_drafts]
+claim never uses io.remove_tree except [work.remove_by_force]
+claim never uses work.remove_by_force except [WorkArea.clear]
 
 // No store is made or used but the one that `answer` has checked.
 claim never uses Store.open except [answer]
@@ -92,7 +93,8 @@ fn answer(wanted: Request) {
 
   claim before sharing.obtain(store, _, parent) {
     if parent is some(outer) {
-      last Workshop.current(store, outer.name) returned found and identical(found, outer.workshop)
+      last Workshop.current(WorkArea { store, name: outer.name }) returned found
+        and identical(found, outer.workshop)
     }
   }
 

@@ -286,18 +286,19 @@ fn lead(call: Call, round: Round, min_number: Int) -> Outcome {
   turn = call.store.lock_name(call.request.name)
 
   // A killed builder leaves its drafts and its scratch folder.
-  call.store.discard_drafts(call.request.name)
+  area = call.work_area()
+  area.clear()
 
   // An earlier builder may have published it since this caller looked.
   outcome: Outcome = if usable_edition(call, min_number) is some(edition) {
     :found(edition)
   } else {
-    call.store.make_room(call.request.name)
+    area.make_room()
     build.attempt(call, round, turn)
   }
 
-  // The drafts go first, since they may have filled the disk.
-  call.store.discard_drafts(call.request.name)
+  // This comes first, since what the command wrote may have filled the disk.
+  area.clear()
 
   // If this fails, a waiter takes over, as it would from a builder that was killed.
   round.end(call.store, outcome) catch e { Log.line("build-once: can't tell the waiters: {e}") }

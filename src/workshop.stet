@@ -1,5 +1,5 @@
-// A workshop is the folder that one run of a command shares with the calls that it makes. It's
-// discarded with the drafts.
+// A workshop is the folder that one run of a command shares with the calls that it makes. It's in
+// the build's work area, and goes when that's cleared.
 //
 //   tmp/        The command's scratch folder.
 //   reports/ID  Some inputs that a call wants the build to follow. It arrives whole, by a rename.
@@ -11,41 +11,36 @@ import io
 import system
 import ./followed { Followed }
 import ./links
-import ./request { Name }
-import ./store { Store, is_id, is_store, unique_id }
+import ./store { is_id, is_store, unique_id }
+import ./work { WorkArea }
 
 // `around` has the IDs of the workshops of the builds around this one, from the outermost in.
-pub type Workshop {
-  store: Store,
-  name: Text,
-  pub readonly id: Text,
-  pub readonly around: List<Text>,
-}
+pub type Workshop { area: WorkArea, pub readonly id: Text, pub readonly around: List<Text> }
 
 // Some inputs to follow. It's incomplete if there were others, whose report couldn't be read.
 pub data Report { inputs: List<Followed> = [], is_complete: Bool = true }
 pub Report is Bytes
 
 // `outer` is the workshop of the build that this one is inside.
-pub fn Workshop.open(store: Store, name: Name, outer: Workshop?) -> Workshop {
-  opened = Workshop { store, name, id: unique_id(), around: outer?.ids_within() else [] }
+pub fn Workshop.open(area: WorkArea, outer: Workshop?) -> Workshop {
+  opened = Workshop { area, id: unique_id(), around: outer?.ids_within() else [] }
   for folder in [opened.scratch(), opened.reports()] { io.make_folders(folder, durable: false) }
   if outer is not none {
     io.save("{opened.folder()}/around", opened.around.join(" "), durable: false)
   }
 
-  store.write_note(name, :workshop, opened.id)
+  area.write_note(:workshop, opened.id)
   opened
 }
 
-// Returns none unless the build of `name` is going on.
-pub fn Workshop.current(store: Store, name: Str) -> Workshop? {
-  id = try store.read_note(name, :workshop)
+// Returns none unless a build is going on in `area`.
+pub fn Workshop.current(area: WorkArea) -> Workshop? {
+  id = try area.read_note(:workshop)
   if not is_id(id) { return none }
-  Workshop { store, name, id, around: ids_around(store.work_folder(name, id)) }
+  Workshop { area, id, around: ids_around(area.folder(id)) }
 }
 
-fn Workshop.folder(self) -> Path { @store.work_folder(@name, @id) }
+fn Workshop.folder(self) -> Path { @area.folder(@id) }
 
 pub fn Workshop.scratch(self) -> Path { "{@folder()}/tmp" }
 
@@ -60,16 +55,31 @@ fn ids_around(folder: Path) -> List<Text> {
 // The IDs of the workshops that a call in this build is within.
 pub fn Workshop.ids_within(self) -> List<Text> { @around + [@id] }
 
-// The IDs of the workshops, in any store, whose scratch folders are on the way to `inputs`.
+// The parts of a path ROOT/work/NAME/ID/tmp, which is a scratch folder if ROOT is a store. ROOT has
+// no slash at its end, so it's empty for a store at the top of the file system.
+data ScratchPath { root: Text, name: Text, id: Text }
+
+// Returns each such path that `real_path` is in. There may be several, as stores can be nested.
+fn scratch_paths_above(real_path: Str) -> List<ScratchPath> {
+  names = real_path.split('/').list()
+  var found = List<ScratchPath>()
+  for at in 0..names.size {
+    ["work", name, id, "tmp", ..] = names[at..] else continue
+    if is_id(id) {
+      found.push(ScratchPath { root: names[..at].join("/"), name, id })
+    }
+  }
+
+  found
+}
+
+// A workshop is a lender if its scratch folder is on the way to one of `inputs`. Returns the ID of
+// each, in any store.
 pub fn lenders_of(inputs: [Followed]) -> List<Text> {
   var found = List<Text>()
   for place in followed.places_passed(inputs) {
-    names = place.split('/').list()
-    for at in 0..names.size {
-      ["work", _, id, "tmp", ..] = names[at..] else continue
-      if is_id(id) and is_store(system.any_path("{names[..at].join("/")}/")) {
-        found.push_unique(id)
-      }
+    for scratch in scratch_paths_above(place) {
+      if is_store(system.any_path("{scratch.root}/")) { found.push_unique(scratch.id) }
     }
   }
 
@@ -78,8 +88,12 @@ pub fn lenders_of(inputs: [Followed]) -> List<Text> {
 
 // Whether it's in the scratch folder of this build, or of one inside it.
 fn Workshop.is_scratch(self, real_path: Str) -> Bool {
-  [name, id, "tmp", ..] = @store.names_below_work(real_path) else return false
-  id == @id or (is_id(id) and ids_around(@store.work_folder(name, id)).has(@id))
+  scratch_paths_above(real_path).any(scratch => {
+    if scratch.root != @area.store.root.display().trim_suffix("/") { return false }
+
+    area = WorkArea { store: @area.store, name: scratch.name }
+    scratch.id == @id or ids_around(area.folder(scratch.id)).has(@id)
+  })
 }
 
 // Returns the inputs as this build follows them. A scratch file is left out, and a way that leads
