@@ -7,8 +7,9 @@ import io
 import system
 import unix
 import ./command
+import ./locks { Build, build_locked_by, is_name_locked }
 import ./request { Name }
-import ./store { Build, Store, build_locked_by }
+import ./store { Store }
 import ./work { WorkArea }
 
 // `identity` has the start time as well as the ID, which the system may use again.
@@ -92,7 +93,7 @@ fn named_by_variable(store: Store) -> Text? {
     any Env.get(variable) returned value {
       variable == "BUILD_ONCE_PARENT"
         and if value is some(given) and Name.of("{given}") is some(name) {
-          any Store.is_name_locked(_, asked) returned is_live {
+          any is_name_locked(_, asked) returned is_live {
             asked == name and result == if is_live { name } else { none }
           }
         } else {
@@ -102,7 +103,7 @@ fn named_by_variable(store: Store) -> Text? {
   }
 
   name = try Name.of("{try Env.get("BUILD_ONCE_PARENT")}")
-  if store.is_name_locked(name) { name } else { none }
+  if is_name_locked(store, name) { name } else { none }
 }
 
 fn nearest_builder(store: Store) -> Text? {

@@ -9,11 +9,12 @@ import ./command
 import ./editions
 import ./explain
 import ./links
+import ./locks { Build }
 import ./request { Request }
 import ./rounds
 import ./sharing
 import ./shelf { Shelf }
-import ./store { Build, Store }
+import ./store { Store }
 import ./waits
 import ./work { InTheWay, WorkArea }
 import ./workshop { Workshop }
@@ -34,12 +35,12 @@ claim never uses work.remove_by_force except [WorkArea.clear]
 
 // No store is made or used but the one that `answer` has checked.
 claim never uses Store.open except [answer]
-claim never uses Store.at except [shelf.place_of]
+claim never uses Store.at except [shelf.place_of, locks.build_locked_by]
 
 // A caller only waits for a build in two places, which the claims on `sharing.take_part` cover.
-claim never uses store.wait_for_lock except [rounds.Round.wait, Store.lock_name, Store.lock]
+claim never uses locks.wait_for_lock except [rounds.Round.wait, locks.lock_name, locks.lock_store]
 claim never uses rounds.Round.wait except [sharing.take_part]
-claim never uses Store.lock_name except [sharing.lead]
+claim never uses locks.lock_name except [sharing.lead]
 claim never uses sharing.lead except [sharing.take_part]
 claim never uses sharing.take_part except [sharing.share]
 claim never uses sharing.share except [sharing.obtain]

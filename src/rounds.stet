@@ -14,8 +14,9 @@ import bytes { Bytes }
 import io
 import ./circles { Wait }
 import ./editions { Edition }
+import ./locks { LockedStore, is_locked_alone, lock_store, wait_for_lock }
 import ./recipe { Key }
-import ./store { LockedStore, Store, is_locked_alone, wait_for_lock }
+import ./store { Store }
 import ./waits
 import ./workshop { Report }
 
@@ -48,7 +49,7 @@ pub spec fn Round.keeps_on_record(self, wait: Wait) -> Bool {
 // A caller that's part of a build passes that build's wait, and is refused if it closes a circle.
 pub fn join(store: Store, key: Key, wait: Wait? = none) -> Round {
   claim if succeeds and wait is some(asked) { waits.record(_, key, asked) returned _ }
-  claim before waits.record(_, _, _) { Store.lock returned _ }
+  claim before waits.record(_, _, _) { lock_store returned _ }
 
   claim if succeeds {
     result.key == key
@@ -61,9 +62,9 @@ pub fn join(store: Store, key: Key, wait: Wait? = none) -> Round {
   claim before clear_away(_, cleared) { cleared == key and last read_outcome returned some(_) }
 
   // It all happens under one hold of the lock, so no round can end partway through.
-  claim Store.lock.calls.size <= 1
+  claim lock_store.calls.size <= 1
 
-  locked = store.lock()
+  locked = lock_store(store)
   path = locked.round_file(key)
 
   // If a builder was killed while ending its round, that outcome is from before this caller's time.
@@ -109,7 +110,7 @@ pub fn Round.end(self, store: Store, outcome: Outcome) {
 
   claim if succeeds { clear_away returned _ }
 
-  locked = store.lock()
+  locked = lock_store(store)
   @file.resize(0)
   @file.write_at(0, bytes.encode(outcome))
   clear_away(locked, @key)

@@ -23,7 +23,7 @@ test "a waiter that wakes after the next round has begun still gets its own roun
 test "nothing that a killed builder left in the file is taken for a new caller's outcome" {
   kept = Store.open("store")
   whole = bytes.encode(failure)
-  io.save(kept.lock().round_file("key"), whole[..each(0..=whole.size)])
+  io.save(lock_store(kept).round_file("key"), whole[..each(0..=whole.size)])
   (builder, waiter) = (join(kept, "key"), join(kept, "key"))
   expect builder.wait() is none
   builder.end(kept, built)

@@ -7,6 +7,7 @@ import ./command
 import ./editions { Edition }
 import ./followed
 import ./inputs
+import ./locks { lock_name }
 import ./recipe
 import ./request { Request }
 import ./rounds { Outcome, Round }
@@ -221,7 +222,7 @@ fn take_part(call: Call, min_number: Int) -> Edition? {
   // turn at the name. It still does when it ends the round, after which it waits for no build.
   claim before Round.wait(round) { is_on_record(call, round) and is_record_intact() }
   claim before lead(_, round, _) { is_on_record(call, round) }
-  claim before Store.lock_name(_, _) { is_record_intact() }
+  claim before lock_name(_, _) { is_record_intact() }
   claim before Round.end(round, _, _) { is_on_record(call, round) }
 
   // A caller builds at most once, and only if its round turned out to have no outcome.
@@ -251,28 +252,25 @@ fn edition_of(outcome: Outcome) -> Edition {
 fn lead(call: Call, round: Round, min_number: Int) -> Outcome {
   // The last look for a finished file comes after the name is locked, and the build borrows that
   // same lock, so it's still open when the file is published.
-  claim Store.lock_name.calls.size <= 1
+  claim lock_name.calls.size <= 1
   claim before build.attempt(built, led, turn) {
-    identical(built, call)
-      and led.key == round.key
-      and any Store.lock_name(owner, name) returned held {
-        identical(owner, call.store) and name == call.request.name and held.handle == turn.handle
-      }
+    identical(built, call) and led.key == round.key and any lock_name(owner, name) returned held {
+      identical(owner, call.store) and name == call.request.name and held.handle == turn.handle
+    }
   }
 
   claim before Shelf.publish(shelf, _, _, _) {
-    identical(shelf, call.shelf())
-      and after Store.lock_name(_, _) returned _ {
-        last editions.find(call) returned found
-          and if found is some(earlier) { earlier.id.number < min_number }
-      }
+    identical(shelf, call.shelf()) and after lock_name(_, _) returned _ {
+      last editions.find(call) returned found
+        and if found is some(earlier) { earlier.id.number < min_number }
+    }
   }
 
   // Only a fresh call's build replaces earlier editions.
   claim before editions.add(added, _, _) { added.request.is_fresh == call.request.is_fresh }
 
   // The name isn't unlocked, or changed to a shared lock.
-  claim never uses FileControl.flock except [Store.lock_name, Store.lock]
+  claim never uses FileControl.flock except [lock_name, locks.lock_store]
 
   // A build is never told where its output will end up, so it can't write a part of it there.
   claim never uses Shelf.finished except [Shelf.has_finished, Shelf.publish]
@@ -283,7 +281,7 @@ fn lead(call: Call, round: Round, min_number: Int) -> Outcome {
   claim if succeeds { Round.end(_, call.store, result) called }
 
   // Rounds with other keys may want this name too, and they take turns.
-  turn = call.store.lock_name(call.request.name)
+  turn = lock_name(call.store, call.request.name)
 
   // A killed builder leaves its drafts and its scratch folder.
   area = call.work_area()

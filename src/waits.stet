@@ -6,8 +6,8 @@
 import bytes { Bytes }
 import io
 import ./circles { Wait }
+import ./locks { LockedStore, is_locked, is_locked_alone }
 import ./recipe { Key }
-import ./store { LockedStore, is_locked, is_locked_alone }
 
 pub data Circle { names: List<Text> }
 

@@ -1,5 +1,6 @@
 import system { FakeDisk }
 import ./editions { Edition }
+import ./locks { lock_store }
 import ./rounds
 import ./shelf { edition_id }
 import ./store { Store }
@@ -16,7 +17,7 @@ const b_for_a = Wait { waiter: "b", wanted: "a" }
 const built: rounds.Outcome = :built(Edition { id: edition_id(1, "") })
 
 test "a wait counts until its caller is gone, and a refused one never does" {
-  kept = Store.open("store").lock()
+  kept = lock_store(Store.open("store"))
   first = record(kept, b1, a_for_b)
   expect record(kept, a1, b_for_a) fails Circle { names: ["b", "a", "b"] }
   expect current(kept) == [a_for_b]
@@ -30,8 +31,8 @@ test "a wait stops counting when its own round ends, even if its caller hasn't w
   kept = Store.open("store")
   _sleeper = rounds.join(kept, b1, a_for_b)
   rounds.join(kept, b2).end(kept, built)
-  expect current(kept.lock()) == [a_for_b]
+  expect current(lock_store(kept)) == [a_for_b]
 
   rounds.join(kept, b1).end(kept, built)
-  expect current(kept.lock()).is_empty()
+  expect current(lock_store(kept)).is_empty()
 }

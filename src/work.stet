@@ -10,6 +10,7 @@
 // The user may have files here too, so nothing else is removed or written to.
 import file_details
 import io
+import ./locks { name_file }
 import ./request { Name }
 import ./store { Store, id_bytes, is_id, unique_id }
 
@@ -19,7 +20,8 @@ pub data WorkArea { store: Store, name: Text }
 pub fn areas_in(store: Store) -> List<WorkArea> {
   io.list("{store.root}/work").filter_map(entry => {
     name = try Name.of(entry.name)
-    is_ours = entry.stat.kind is :folder and io.stat_no_follow(store.name_file(name))?.kind == :file
+    is_ours =
+      entry.stat.kind is :folder and io.stat_no_follow(name_file(store, name))?.kind == :file
     if is_ours { WorkArea { store, name } } else { none }
   })
 }
