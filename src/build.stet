@@ -5,12 +5,12 @@ import tasks
 import ./ancestry
 import ./calls { Call, Parent }
 import ./command
-import ./editions { Edition, Record }
+import ./editions { Record }
 import ./followed { Checker, were_found_same }
 import ./inputs
 import ./lookout { Lookout }
 import ./recipe
-import ./rounds { Failure, Outcome, Round }
+import ./rounds { Failure, Notice, Outcome, Round }
 import ./shelf { Shelf }
 import ./tail { Tail }
 import ./workshop { Report, Workshop, lenders_of }
@@ -43,21 +43,21 @@ pub fn attempt(call: Call, round: Round, turn: io.File) -> Outcome {
   claim after command.run(_, _, _, _, _, _) returned _ { Workshop.gather returned _ }
 
   var printed = Tail.new(max_shared_bytes), reported = Report {}
-  edition = make(call, round, turn, edit printed, edit reported) catch e {
+  notice = make(call, round, turn, edit printed, edit reported) catch e {
     return :failed(Failure { reason: "{e}", printed: printed.bytes(), reported })
   }
 
-  :built(edition)
+  :built(notice)
 }
 
-// Returns the edition that it published.
+// Publishes an edition, and returns what the round is to be told of it.
 fn make(
   call: Call,
   round: Round,
   turn: io.File,
   edit printed: Tail,
   edit reported: Report,
-) -> Edition {
+) -> Notice {
   // A draft is published only under the key of the inputs that were seen before its command ran,
   claim before Shelf.publish(shelf, _, _, _) {
     last inputs.survey(call.request.all_inputs()) returned seen
@@ -144,6 +144,13 @@ fn make(
 
   claim if succeeds { Shelf.publish(call.shelf(), _, result.id, _) returned _ }
 
+  // The waiters are told of the lenders that are on record, and whether the file has its mark.
+  claim if succeeds {
+    last editions.add(_, _, kept) returned _
+      and result.lenders == kept.lenders
+      and result.was_built_fresh == call.request.is_fresh
+  }
+
   paths = call.request.all_inputs()
   before = inputs.survey(paths)
   if recipe.key(call.request, before) != call.key {
@@ -199,7 +206,8 @@ fn make(
 
   own = before.map(seen => seen.contents)
   record = Record { name: call.request.name, own, followed: reported.inputs, lenders }
-  editions.add(call, draft, record)
+  id = editions.add(call, draft, record)
+  Notice { id, followed: record.followed, lenders, was_built_fresh: call.request.is_fresh }
 }
 
 fn changed(input: Str) -> Problem {

@@ -1,16 +1,22 @@
 // An edition is one of the files that have been finished for a key. Each has a record of what it
 // was made from, which is saved first, so the file's own arrival is what makes it count.
+//
+// A call gets the newest edition whose followed inputs are all the same, and whose lenders it's
+// within. A *lender* is a workshop whose scratch folder is on the way to one of those inputs. An
+// edition is *fresh* if its shelf has a mark for it, and then none before it is given out.
+//
+// Each exception to that is a call of older.stet, which says which stores need it.
 import bytes { Bytes }
 import file_details
 import io
 import ./calls { Call }
 import ./followed { Checker, Followed, were_found_same }
 import ./inputs { Contents }
+import ./older
 import ./shelf { EditionId, Shelf, edition_id, place_of }
-import ./workshop
 
-// Only an older version wrote `replaces`. Its fresh editions have no mark, and replace just that
-// one.
+// A builder always gives `lenders`, and never `replaces`. For the records that differ, see
+// older.stet.
 pub data Record {
   name: Text,
   own: List<Contents>,
@@ -24,21 +30,27 @@ Record is Bytes
 // A record is read as it was written.
 claim every record: Record { bytes.try_decode<Record>(bytes.encode(record)) == record }
 
-// `lenders` has the ID of each workshop whose scratch folder it follows a path in. It's none if an
-// older version built it. `was_built_fresh` is only known to the builder's round.
-pub data Edition {
-  id: EditionId,
-  followed: List<Followed> = [],
-  lenders: List<Text>? = none,
-  was_built_fresh: Bool = false,
+pub data Edition { id: EditionId, followed: List<Followed> }
+
+// `call` is within the lenders of a file that follows `inputs`, as they were given or searched for.
+pub spec fn was_found_within(call: Call, lenders: List<Text>?, inputs: [Followed]) -> Bool {
+  if lenders is some(given) {
+    call.is_within(given)
+  } else {
+    any older.search_for_lenders(searched) returned some(found) {
+      searched == inputs and call.is_within(found)
+    }
+  }
 }
 
-// Whether `call` may have it, if that call didn't build it.
-pub fn Edition.is_for(self, call: Call) -> Bool {
-  claim if @lenders is some(ids) { result == call.is_within(ids) }
-
-  lenders = @lenders else (workshop.lenders_of(@followed) catch _ { return false })
-  call.is_within(lenders)
+spec fn was_found_outside(call: Call, record: Record) -> Bool {
+  if record.lenders is some(given) {
+    not call.is_within(given)
+  } else {
+    any older.search_for_lenders(searched) returned found {
+      searched == record.followed and if found is some(ids) { not call.is_within(ids) }
+    }
+  }
 }
 
 // A mark or a record only replaces an edition if its own file was found.
@@ -55,29 +67,32 @@ spec fn was_no_fresh_file(shelf: Shelf, id: EditionId) -> Bool {
   Shelf.has_finished(shelf, id) returned false or Shelf.is_marked_fresh(shelf, id) returned false
 }
 
-spec fn was_ruled_out(shelf: Shelf, id: EditionId) -> Bool {
-  Shelf.has_finished(shelf, id) returned false
-    or read_record(shelf, id) returned none
-    or was_found_replaced(shelf, id)
+spec fn was_ruled_out(call: Call, id: EditionId) -> Bool {
+  Shelf.has_finished(call.shelf(), id) returned false
+    or read_record(call.shelf(), id) returned none
+    or was_found_replaced(call.shelf(), id)
     or any read_record(_, own) returned some(record) {
-      own == id and Checker.first_changed(_, record.followed) returned some(_)
+      own == id
+        and (Checker.first_changed(_, record.followed) returned some(_)
+          or was_found_outside(call, record))
     }
-    or any Edition.is_for(lent, _) returned false { lent.id == id }
 }
 
-// Returns the newest edition whose followed inputs are all the same, that hasn't been replaced, and
-// that's for `call`.
+// Returns the edition that `call` may have, by the rule above.
 pub fn find(call: Call) -> Edition? {
   // Its file is there, and each input that its own record follows was found to be the same.
   claim if succeeds and result is some(edition) {
     Shelf.has_finished(call.shelf(), edition.id) returned true
       and last read_record(call.shelf(), edition.id) returned some(record)
       and record.followed == edition.followed
-      and record.lenders == edition.lenders
       and were_found_same(edition.followed)
   }
 
-  claim if succeeds and result is some(edition) { Edition.is_for(edition, call) returned true }
+  // The call is within each of that record's lenders.
+  claim if succeeds and result is some(edition) {
+    last read_record(call.shelf(), edition.id) returned some(record)
+      and was_found_within(call, record.lenders, record.followed)
+  }
 
   // No newer file is a fresh one.
   claim if succeeds and result is some(edition) {
@@ -89,7 +104,7 @@ pub fn find(call: Call) -> Edition? {
   // Nothing that a failed or killed build left behind hides an edition that fits.
   claim if succeeds and result is none {
     last Shelf.edition_ids(call.shelf()) returned ids
-      and every id in ids { was_ruled_out(call.shelf(), id) }
+      and every id in ids { was_ruled_out(call, id) }
   }
 
   shelf = call.shelf()
@@ -97,16 +112,18 @@ pub fn find(call: Call) -> Edition? {
   listed = shelf.edition_ids()
   for at, id in listed {
     invariant every gone in replaced { was_found_replaced(shelf, gone) }
-    invariant every passed in listed[..at] { was_ruled_out(shelf, passed) }
+    invariant every passed in listed[..at] { was_ruled_out(call, passed) }
     invariant every passed in listed[..at] { was_no_fresh_file(shelf, passed) }
 
     if not shelf.has_finished(id) { continue }
 
     if read_record(shelf, id) is some(record) {
-      if record.replaces is some(earlier) { replaced.add(earlier) }
+      older.note_replaced(edit replaced, record)
       if not replaced.has(id) and checker.first_changed(record.followed) is none {
-        edition = Edition { id, followed: record.followed, lenders: record.lenders }
-        if edition.is_for(call) { return edition }
+        lenders = record.lenders else older.search_for_lenders(record.followed)
+        if lenders is some(ids) and call.is_within(ids) {
+          return Edition { id, followed: record.followed }
+        }
       }
     }
 
@@ -129,7 +146,7 @@ pub fn next_number(shelf: Shelf) -> Int {
 }
 
 // Makes `draft` the newest edition. The caller has to hold the lock on its name.
-pub fn add(call: Call, draft: Path, record: Record) -> Edition {
+pub fn add(call: Call, draft: Path, record: Record) -> EditionId {
   claim before Shelf.publish(record: saved) { bytes.try_decode<Record>(saved) == record }
 
   // When the file arrives, it's marked just if it's fresh.
@@ -139,10 +156,6 @@ pub fn add(call: Call, draft: Path, record: Record) -> Edition {
     } else {
       Shelf.unmark_fresh(call.shelf(), published) returned _ and Shelf.mark_fresh never called
     }
-  }
-
-  claim if succeeds {
-    result.lenders == record.lenders and result.was_built_fresh == call.request.is_fresh
   }
 
   // The only record that it removes is that of the edition that it failed to publish.
@@ -171,7 +184,7 @@ pub fn add(call: Call, draft: Path, record: Record) -> Edition {
     fail e
   }
 
-  Edition { id, followed: record.followed, lenders: record.lenders, was_built_fresh: is_fresh }
+  id
 }
 
 // Its file stays, since another caller may have been given the path.

@@ -1,10 +1,5 @@
 import server/scenarios { read_file_bytes, remove_file, run_command, write_file }
-import ./calls { Parent }
-import ./request
 import ./scene { marks, path_of, received, with_tool }
-import ./store { Store }
-import ./work { WorkArea }
-import ./workshop { Workshop }
 
 with scenarios
 
@@ -32,47 +27,5 @@ test "a finished file that someone removed is built again" {
     call = "a in -- steps mark:x copy:in"
     remove_file(path_of(run_command(call)))
     expect received(run_command(call)) == "old" and marks() == "xx"
-  })
-}
-
-fn call_for_a(kept: Store, parent: Parent? = none) -> Call {
-  Call { store: kept, request: request.parse(["a", "--", "true"]), key: "key", parent }
-}
-
-test "an older version's edition is only for calls within the scratch folder that it follows" {
-  with_tool(() => {
-    kept = Store.open("store")
-    lender = Workshop.open(WorkArea { store: kept, name: "debug" }, none)
-    path = "{lender.scratch().display()}/conf"
-    write_file(path, "debug")
-    edition = Edition {
-      id: edition_id(1, ""),
-      followed: followed.as_seen([path], inputs.survey([path])),
-    }
-
-    expect edition.is_for(call_for_a(kept, Parent.find(kept, "debug")))
-    expect not edition.is_for(call_for_a(kept))
-  })
-}
-
-fn publish(kept: Store, number: Int, record: Record) -> EditionId {
-  saved = bytes.encode(record)
-  id = edition_id(number, saved)
-  write_file("draft", "")
-  call_for_a(kept).shelf().publish("draft", id, saved)
-  id
-}
-
-test "an older version's fresh file still replaces the one that it names, and no other" {
-  with_tool(() => {
-    kept = Store.open("store")
-    seen = followed.as_seen(["in"], inputs.survey(["in"]))
-    first = publish(kept, 1, Record { name: "a", own: [] })
-    second = publish(kept, 2, Record { name: "a", own: [] })
-    third = publish(kept, 3, Record { name: "a", own: [], followed: seen, replaces: second })
-    expect find(call_for_a(kept))?.id == third
-
-    write_file("in", "new")
-    expect find(call_for_a(kept))?.id == first
   })
 }

@@ -1,6 +1,7 @@
 // The locks in a store. They're taken in this order: a round's, a name's, and then the store's.
 import io
 import system
+import ./older
 import ./recipe { Key, is_key }
 import ./request { Name }
 import ./store { Store, is_id, is_store, unique_id }
@@ -93,5 +94,5 @@ pub fn LockedStore.wait_files(self, of_key: Key? = none) -> List<Path> {
 
 fn key_of_wait(file_name: Str) -> Key? {
   (key, some(id)) = file_name.cut('.') else return none
-  if is_key(key) and is_id(id) { key } else { none }
+  if (is_key(key) or older.is_long_key(key)) and is_id(id) { key } else { none }
 }

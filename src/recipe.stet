@@ -21,8 +21,7 @@ claim every recipe: Recipe { bytes.try_decode<Recipe>(bytes.encode(recipe)) == r
 // A recipe's hash, in hex.
 pub type Key = Text
 
-// An older version made longer keys too, and its waits still count.
-pub fn is_key(text: Str) -> Bool { text.size is 64 | 80 and codec.from_hex(text) is not none }
+pub fn is_key(text: Str) -> Bool { text.size == 64 and codec.from_hex(text) is not none }
 
 pub fn key(request: Request, seen: [Sighting]) -> Key {
   claim is_key(result)

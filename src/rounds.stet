@@ -13,9 +13,10 @@
 import bytes { Bytes }
 import io
 import ./circles { Wait }
-import ./editions { Edition }
+import ./followed { Followed }
 import ./locks { LockedStore, is_locked_alone, lock_store, wait_for_lock }
 import ./recipe { Key }
+import ./shelf { EditionId }
 import ./store { Store }
 import ./waits
 import ./workshop { Report }
@@ -24,8 +25,17 @@ import ./workshop { Report }
 // carries on after this failure depends on what the command's calls `reported`.
 pub data Failure { reason: Text, printed: List<u8> = [], reported: Report = Report {} }
 
+// What a builder tells its waiters about an edition. If it built that, it gives the record's
+// `lenders`, and says whether it `was_built_fresh`, and so has its mark already.
+pub data Notice {
+  id: EditionId,
+  followed: List<Followed> = [],
+  lenders: List<Text>? = none,
+  was_built_fresh: Bool = false,
+}
+
 // An edition is `found` if it was there by the time that the builder had its turn.
-pub type Outcome = built(Edition) | failed(Failure) | found(Edition)
+pub type Outcome = built(Notice) | failed(Failure) | found(Notice)
 Outcome is Bytes
 
 // A waiter reads the outcome that the builder wrote.

@@ -5,7 +5,7 @@ import ./shelf { edition_id }
 with Fs, Disk, FileInfo, FileControl = FakeDisk.new()
 
 const failure: Outcome = :failed(Failure { reason: "it broke" })
-const built: Outcome = :built(Edition { id: edition_id(2, "") })
+const built: Outcome = :built(Notice { id: edition_id(2, "") })
 
 test "a waiter that wakes after the next round has begun still gets its own round's outcome" {
   kept = Store.open("store")

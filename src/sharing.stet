@@ -4,13 +4,14 @@ import ./build
 import ./calls { Call, Parent }
 import ./circles { Wait }
 import ./command
-import ./editions { Edition }
+import ./editions { Edition, was_found_within }
 import ./followed
 import ./inputs
 import ./locks { lock_name }
+import ./older
 import ./recipe
 import ./request { Request }
-import ./rounds { Outcome, Round }
+import ./rounds { Notice, Outcome, Round }
 import ./shelf { EditionId, Shelf }
 import ./store { Store }
 import ./waits
@@ -19,15 +20,36 @@ import ./workshop { Report, Workshop }
 // The build failed, and then `error` kept this call from reporting its inputs to its own build.
 pub data UnreportedFailure { failure: rounds.Failure, error: io.Error }
 
+// The edition that a call gets. Unless it comes straight from a fresh call's build, this call
+// doesn't know whether it's marked as fresh.
+data Answer { edition: Edition, is_from_fresh_build: Bool = false }
+
+spec fn tells_of(notice: Notice, answer: Answer) -> Bool {
+  notice.id == answer.edition.id
+    and notice.followed == answer.edition.followed
+    and notice.was_built_fresh == answer.is_from_fresh_build
+}
+
 // This caller found the output in its place, or put it there.
 spec fn saw_published(call: Call, id: EditionId) -> Bool {
   Shelf.has_finished(call.shelf(), id) returned true
     or Shelf.publish(call.shelf(), _, id, _) returned _
 }
 
-spec fn may_have(call: Call, edition: Edition) -> Bool {
-  Edition.is_for(edition, call) returned true
-    or any build.attempt(_, _, _) returned :built(own) { own == edition }
+// This caller was told of it in the round for its key, which it joined before the seal.
+spec fn was_told_in_time(call: Call, answer: Answer) -> Bool {
+  any Round.wait(round) returned some(:built(told)) {
+    round.key == call.key and not round.is_late and tells_of(told, answer)
+  }
+}
+
+// This caller built the edition, or found that it's within the edition's lenders.
+spec fn may_have(call: Call, answer: Answer) -> Bool {
+  (any build.attempt(_, _, _) returned :built(own) { tells_of(own, answer) })
+    or (editions.find(call) returned some(answer.edition) and not answer.is_from_fresh_build)
+    or any Round.wait(_) returned some(:built(told)) {
+      tells_of(told, answer) and was_found_within(call, told.lenders, told.followed)
+    }
 }
 
 spec fn is_on_record(call: Call, round: Round) -> Bool {
@@ -52,9 +74,9 @@ pub fn obtain(store: Store, request: Request, parent: Parent?) -> Path {
   claim if succeeds {
     any inputs.survey(paths) returned seen {
       paths == request.all_inputs()
-        and last share(call) returned edition
+        and last share(call) returned answer
         and call.key == recipe.key(request, seen)
-        and identical(result, call.shelf().finished(edition.id))
+        and identical(result, call.shelf().finished(answer.edition.id))
     }
   }
 
@@ -66,8 +88,9 @@ pub fn obtain(store: Store, request: Request, parent: Parent?) -> Path {
   // A fresh call's edition was built as a fresh one, or has been marked since. No other call marks
   // any.
   claim if succeeds and request.is_fresh {
-    last share(call) returned edition
-      and (edition.was_built_fresh or Shelf.mark_fresh(call.shelf(), edition.id) returned _)
+    last share(call) returned answer
+      and (answer.is_from_fresh_build
+        or Shelf.mark_fresh(call.shelf(), answer.edition.id) returned _)
   }
 
   claim before Shelf.mark_fresh(_, _) { request.is_fresh }
@@ -100,7 +123,8 @@ pub fn obtain(store: Store, request: Request, parent: Parent?) -> Path {
   }
 
   claim if succeeds {
-    parent?.workshop is none or (last share returned edition and was_reported(edition.followed))
+    parent?.workshop is none
+      or (last share returned answer and was_reported(answer.edition.followed))
   }
 
   claim if fails rounds.Failure(failure) {
@@ -119,7 +143,7 @@ pub fn obtain(store: Store, request: Request, parent: Parent?) -> Path {
 
   pass_on(workshop, Report { inputs: own })
 
-  edition = share(call) catch rounds.Failure(failure) {
+  Answer { edition, is_from_fresh_build } = share(call) catch rounds.Failure(failure) {
     {
       pass_on(workshop, failure.reported)
 
@@ -134,7 +158,7 @@ pub fn obtain(store: Store, request: Request, parent: Parent?) -> Path {
 
   // A fresh call may have shared a plain call's build, whose file then replaces the earlier ones
   // too.
-  if request.is_fresh and not edition.was_built_fresh { call.shelf().mark_fresh(edition.id) }
+  if request.is_fresh and not is_from_fresh_build { call.shelf().mark_fresh(edition.id) }
 
   pass_on(workshop, Report { inputs: edition.followed })
   call.shelf().finished(edition.id)
@@ -146,10 +170,10 @@ fn pass_on(workshop: Workshop?, report: Report) {
 
 // Returns a finished edition that will do, or else takes part in rounds until one gives it an
 // edition.
-fn share(call: Call) -> Edition {
+fn share(call: Call) -> Answer {
   // This caller checked the edition itself, or got it from a round that vouches for it.
   claim if succeeds {
-    (last editions.find(call) returned some(found) and found == result)
+    (last editions.find(call) returned some(found) and found == result.edition)
       or (last take_part(call, _) returned some(given) and given == result)
   }
 
@@ -157,17 +181,14 @@ fn share(call: Call) -> Edition {
   // it was built in a round that hadn't been sealed when this caller joined.
   claim if succeeds and call.request.is_fresh {
     (any editions.next_number(counted) returned next {
-      identical(counted, call.shelf()) and result.id.number >= next
-    })
-      or any Round.wait(round) returned some(:built(told)) {
-        round.key == call.key and not round.is_late and told == result
-      }
+      identical(counted, call.shelf()) and result.edition.id.number >= next
+    }) or was_told_in_time(call, result)
   }
 
   // Unless it built the edition, that follows no scratch folder of a build that it isn't within.
   claim if succeeds { may_have(call, result) }
 
-  // Any other call only builds if no edition fits.
+  // A call that isn't fresh only builds if no edition fits.
   claim before build.attempt(_, _, _) {
     call.request.is_fresh or last editions.find(call) returned none
   }
@@ -184,8 +205,8 @@ fn share(call: Call) -> Edition {
   // A fresh call is like any other, except that it won't take an edition that's finished by now.
   min_number = if call.request.is_fresh { editions.next_number(call.shelf()) } else { 0 }
   loop {
-    if usable_edition(call, min_number) is some(edition) { return edition }
-    if take_part(call, min_number) is some(edition) { return edition }
+    if usable_edition(call, min_number) is some(edition) { return Answer { edition } }
+    if take_part(call, min_number) is some(answer) { return answer }
   }
 }
 
@@ -198,23 +219,20 @@ fn usable_edition(call: Call, min_number: Int) -> Edition? {
 // Waits or builds in one round. Returns none if the edition's followed inputs may have been checked
 // before this caller came, and edited in between. That covers any edition that was finished by
 // then. It also returns none if the edition follows a scratch folder that isn't this caller's.
-fn take_part(call: Call, min_number: Int) -> Edition? {
+fn take_part(call: Call, min_number: Int) -> Answer? {
   // The edition has been published, as this caller saw for itself or was told in the round for that
   // key. It only believes a round that it joined before the seal.
-  claim if succeeds and result is some(edition) {
-    saw_published(call, edition.id)
-      or any Round.wait(round) returned some(:built(told)) {
-        round.key == call.key and not round.is_late and told == edition
-      }
+  claim if succeeds and result is some(answer) {
+    saw_published(call, answer.edition.id) or was_told_in_time(call, answer)
   }
 
   // If another call built it, it was found to be for this one.
-  claim if succeeds and result is some(edition) { may_have(call, edition) }
+  claim if succeeds and result is some(answer) { may_have(call, answer) }
 
   // A builder only tells its round that a file is there if it saw that.
   claim before Round.end(round, _, outcome) {
-    if outcome is :built(edition) | :found(edition) {
-      round.key == call.key and saw_published(call, edition.id)
+    if outcome is :built(notice) | :found(notice) {
+      round.key == call.key and saw_published(call, notice.id)
     }
   }
 
@@ -231,9 +249,12 @@ fn take_part(call: Call, min_number: Int) -> Edition? {
 
   wait = call.parent.map(parent => Wait { waiter: parent.name, wanted: call.request.name })
   round = rounds.join(call.store, call.key, wait)
-  told = round.wait() else return edition_of(lead(call, round, min_number))
+  told = round.wait() else return answer_in(lead(call, round, min_number))
   match told {
-    :built(edition) if not round.is_late and edition.is_for(call) => edition
+    :built(notice) if not round.is_late => {
+      lenders = notice.lenders else older.search_for_lenders(notice.followed)
+      if lenders is some(ids) and call.is_within(ids) { answer_in(told) } else { none }
+    }
     :built(_) | :found(_) => none
     :failed(failure) => {
       command.show(failure.printed)
@@ -242,9 +263,12 @@ fn take_part(call: Call, min_number: Int) -> Edition? {
   }
 }
 
-fn edition_of(outcome: Outcome) -> Edition {
-  match outcome {
-    :built(edition) | :found(edition) => edition
+fn answer_in(take outcome: Outcome) -> Answer {
+  match take outcome {
+    :built(notice) | :found(notice) => Answer {
+      edition: Edition { id: notice.id, followed: notice.followed },
+      is_from_fresh_build: notice.was_built_fresh,
+    }
     :failed(failure) => fail failure
   }
 }
@@ -275,7 +299,12 @@ fn lead(call: Call, round: Round, min_number: Int) -> Outcome {
   // A build is never told where its output will end up, so it can't write a part of it there.
   claim never uses Shelf.finished except [Shelf.has_finished, Shelf.publish]
 
-  claim if succeeds and result is :built(edition) | :found(edition) { may_have(call, edition) }
+  // It built the edition, or found it for this very call.
+  claim if succeeds and result is :built(notice) | :found(notice) {
+    every answer: Answer {
+      if tells_of(notice, answer) { may_have(call, answer) }
+    }
+  }
 
   // The waiters are given the outcome that this caller gets, unless that can't be written.
   claim if succeeds { Round.end(_, call.store, result) called }
@@ -289,7 +318,7 @@ fn lead(call: Call, round: Round, min_number: Int) -> Outcome {
 
   // An earlier builder may have published it since this caller looked.
   outcome: Outcome = if usable_edition(call, min_number) is some(edition) {
-    :found(edition)
+    :found(Notice { id: edition.id, followed: edition.followed })
   } else {
     area.make_room()
     build.attempt(call, round, turn)

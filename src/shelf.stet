@@ -7,6 +7,7 @@ import codec
 import io
 import sha256
 import system
+import ./older
 import ./recipe { Key, is_key }
 import ./store { Store, id_bytes, is_id }
 
@@ -45,7 +46,7 @@ pub fn place_of(real_path: Str) -> (Shelf, EditionId)? {
   (key_folder, some(edition)) = edition_folder.cut_last('/') else return none
   (section, some(key)) = key_folder.cut_last('/') else return none
   root = system.any_path(try section.strip_suffix("/done"))
-  if not is_key(key) { return none }
+  if not (is_key(key) or older.is_long_key(key)) { return none }
   (Shelf { store: Store.at(root), key, name }, try parse_edition_id(edition))
 }
 

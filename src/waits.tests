@@ -1,5 +1,4 @@
 import system { FakeDisk }
-import ./editions { Edition }
 import ./locks { lock_store }
 import ./rounds
 import ./shelf { edition_id }
@@ -8,13 +7,13 @@ import ./store { Store }
 with Fs, Disk, FileInfo, FileControl = FakeDisk.new()
 
 const a1: Key = "a1".repeat(32)
-const b1: Key = "b1".repeat(40)  // Some of an older version's keys are this long.
+const b1: Key = "b1".repeat(40)  // See `older.is_long_key`.
 const b2: Key = "b2".repeat(32)
 
 const a_for_b = Wait { waiter: "a", wanted: "b" }
 const b_for_a = Wait { waiter: "b", wanted: "a" }
 
-const built: rounds.Outcome = :built(Edition { id: edition_id(1, "") })
+const built: rounds.Outcome = :built(rounds.Notice { id: edition_id(1, "") })
 
 test "a wait counts until its caller is gone, and a refused one never does" {
   kept = lock_store(Store.open("store"))
