@@ -28,29 +28,50 @@ fn absolute(given: Str) -> Text {
   "{io.real_path(".")}/{below_here else given}"
 }
 
-// Returns some real paths, which among them have each folder on the way to an input. It fails if a
-// way breaks off.
-pub fn places_passed(inputs: [Followed]) -> List<Text> {
-  // Most inputs aren't links themselves, and share their way with the others in their folder.
-  var real_paths = Map<Text, Text>()
-  for input in inputs {
-    (folder, name) = input.way.cut_last('/')
-    real_folder = real_paths.get_or_insert_by("{folder}/", () => real_folder_at(folder))
-    if input.contents.path.cut_last('/') != (real_folder[..], name) {
-      real_paths[input.way] = input.contents.path
-    }
-  }
+// A path with its links left in, and the real path that it leads to.
+data Way { path: Text, real_path: Text }
 
+// Returns the real path of each input's folder, of each input that's a link, and of each folder in
+// which a name is looked up on the way to those. So every folder on the way to an input is one of
+// them, or is above one. It fails if a way breaks off.
+pub fn places_passed(inputs: [Followed]) -> List<Text> {
+  ways = ways_to_walk(inputs)
   var folders = Set<Text>()
-  for way, real_path in real_paths {
-    passed = links.route_to(way, real_path).passed
+  for way in ways {
+    passed = links.route_to(way.path, way.real_path).passed
     folders.extend(passed.map(path => "{path.cut_last('/').0}"))
   }
 
-  real_paths.values() + folders.map(folder => real_folder_at(folder))
+  ways.map(way => way.real_path) + folders.map(folder => way_to_folder(folder).real_path)
 }
 
-fn real_folder_at(way: Str) -> Text { io.real_path(system.any_path("{way}/")) }
+// There may be thousands of inputs in a few folders, so the way to each folder is walked only once.
+// That stands for the way to an input in it, unless the input is itself a link.
+fn ways_to_walk(inputs: [Followed]) -> Set<Way> {
+  var ways = Set<Way>(), real_folders = Map<Text, Text>()
+  for input in inputs {
+    (folder, name) = input.way.cut_last('/')
+    real_folder = real_folders.get_or_insert_by(folder, () => {
+      way = way_to_folder(folder)
+      ways.add(way)
+      way.real_path
+    })
+
+    is_link = input.contents.path.cut_last('/') != (real_folder[..], name)
+    if is_link {
+      ways.add(Way { path: input.way, real_path: input.contents.path })
+    }
+  }
+
+  ways
+}
+
+// `folder` was cut from a longer path, so it's empty for the root. The slash makes that a path
+// again.
+fn way_to_folder(folder: Str) -> Way {
+  path = "{folder}/"
+  Way { path, real_path: io.real_path(system.any_path(path)) }
+}
 
 // Compares inputs with the files as they are now. It follows each way and reads each file only
 // once, however many editions it's asked about, so a later comparison needs a new one.
