@@ -1,4 +1,4 @@
-// One call of the tool, once it has looked at its inputs and found its place.
+// One call of the tool: what it asks for, in which store, and as part of which build.
 import ./recipe { Key }
 import ./request { Request }
 import ./shelf { Shelf }

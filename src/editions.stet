@@ -5,7 +5,7 @@
 // within. A *lender* is a workshop whose scratch folder is on the way to one of those inputs. An
 // edition is *fresh* if its shelf has a mark for it, and then none before it is given out.
 //
-// Each exception to that is a call of older.stet, which says which stores need it.
+// Every exception to that goes through older.stet, which says which stores need it.
 import bytes { Bytes }
 import file_details
 import io
@@ -141,8 +141,14 @@ pub fn next_number(shelf: Shelf) -> Int {
     }
   }
 
-  newest = shelf.edition_ids().first_where(id => shelf.has_finished(id))
-  (newest?.number else 0) + 1
+  listed = shelf.edition_ids()
+  for at, id in listed {
+    invariant every newer in listed[..at] { Shelf.has_finished(shelf, newer) returned false }
+
+    if shelf.has_finished(id) { return id.number + 1 }
+  }
+
+  1
 }
 
 // Makes `draft` the newest edition. The caller has to hold the lock on its name.

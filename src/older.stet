@@ -1,5 +1,5 @@
-// The exceptions that are made for stores that earlier versions of the tool have used. A store that
-// only this version has used needs none of them.
+// The exceptions that are made for stores that earlier versions of the tool have used. A store
+// that's only been used by version 0007 or later needs none of them.
 //
 // The tool has no version numbers. So each version is known here by the last file that it had in
 // saved/, and by the commit that ended what it did.

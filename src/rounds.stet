@@ -26,7 +26,8 @@ import ./workshop { Report }
 pub data Failure { reason: Text, printed: List<u8> = [], reported: Report = Report {} }
 
 // What a builder tells its waiters about an edition. If it built that, it gives the record's
-// `lenders`, and says whether it `was_built_fresh`, and so has its mark already.
+// `lenders`, and says whether it `was_built_fresh`, and so has its mark already. For a
+// builder that gives no lenders, see older.stet.
 pub data Notice {
   id: EditionId,
   followed: List<Followed> = [],
