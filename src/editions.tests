@@ -1,5 +1,5 @@
 import server/scenarios { read_file_bytes, remove_file, run_command, write_file }
-import ./scene { marks, path_of, received, with_tool }
+import ./scene { marks, path_of, received, record_for, with_tool }
 
 with scenarios
 
@@ -9,7 +9,7 @@ test "a file whose record is damaged stays as it is, and another is built" {
   with_tool(() => {
     call = "a in -- steps mark:x copy:marks"
     first = run_command(call)
-    record = "{path_of(first).cut_last('/').0}.inputs"
+    record = record_for(path_of(first))
     saved = read_file_bytes(record) else panic("a finished file has a record")
     match each(Damage.all) {
       :removed => remove_file(record)

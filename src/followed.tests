@@ -1,40 +1,21 @@
-import sim
 import tasks
 import server/scenarios { read_file, run_command, start_command, wait, write_file }
-import ./scene { marks, path_of, received, with_tool }
+import ./scene { at_each_operation, marks, path_of, received, together, with_client, with_tool }
 
 with scenarios
-
-// In `scene`, the step `need:client` gives the contents of the file `in`.
-fn with_client(scene: fn()) {
-  with_tool(() => {
-    write_file("client.inputs", "in")
-    write_file("client.steps", "copy:in")
-    scene()
-  })
-}
-
-const max_operations = 520
 
 test "however far a build has got, a caller that comes after an edit doesn't get the old version" {
   set_time_limit(120s)
   with_client(() => {
     call = "bundle -- steps need:client"
-    operation = each(1..=max_operations)
-    (_, started) = sim.pause_at_file_operation(
-      operation,
-      1m,
-      () => run_command(call),
-      _ => {
-        write_file("in", "new")
-        newcomer = start_command(call)
-        wait(200ms)
-        newcomer
-      },
-    )
+    started = at_each_operation(call, _ => {
+      write_file("in", "new")
+      newcomer = start_command(call)
+      wait(200ms)
+      newcomer
+    })
 
     late = started else return
-    expect operation < max_operations  // So no operation was left out.
     if late.wait_for_exit(1m) == 0 {
       expect read_file(late.stdout().trim()) == "new"
     } else {
@@ -48,8 +29,7 @@ test "callers that find an output out of date together share one build" {
     call = "bundle -- steps mark:x need:client"
     first = run_command(call)
     write_file("in", "new")
-    sim.set_max_delay(100ms)
-    results = simulate(only: [], () => tasks.map_index(3, _ => run_command(call)))
+    results = together([call, call, call])
     expect received(results[0]) == "new" and results.all(result => result == results[0])
     expect received(first) == "old" and marks() == "xx"
   })

@@ -4,21 +4,21 @@ import tasks
 import server/scenarios {
   CommandResult, HostProcess, read_file, remove_file, run_command, start_command, wait, write_file,
 }
-import ./scene { marks, received, with_tool }
+import ./scene {
+  at_each_operation, kill_at_each_operation, marks, received, record_for, together, with_client,
+  with_tool,
+}
 
 with scenarios
 
 // Its file has an x for each time that the command has run.
 const counting = "a -- steps mark:x copy:marks"
 
-const max_operations = 300
-
 test "fresh calls that come together share one outcome" (_seed: sim.Seed, is_broken: Bool) {
   with_tool(() => {
     call = "{counting} sleep:3" + if is_broken { " exit-if-marked:xx" } else { "" }
     earlier = run_command(call)
-    sim.set_max_delay(100ms)
-    results = simulate(only: [], () => tasks.map_index(3, _ => run_command("--fresh {call}")))
+    results = together(List.filled(3, "--fresh {call}"))
     expect results.all(result => result == results[0])
     if is_broken {
       expect results[0] == CommandResult {
@@ -59,27 +59,19 @@ test "a plain call gets the earlier file at once during a fresh build" {
 test "however far a build has got, a fresh call doesn't get a file that was finished before it" {
   set_time_limit(120s)
   with_tool(() => {
-    operation = each(1..=max_operations)
     is_killed = each(false, true)
-    builder = start_command(counting)
-    (_, started) = sim.pause_at_file_operation(
-      operation,
-      1m,
-      () => builder.wait_for_exit(1m),
-      _ => {
-        // A plain call only ends now if a file is finished.
-        plain = start_command(counting)
-        wait(200ms)
-        finished = plain.stdout()
-        fresh = start_command("--fresh {counting}")
-        wait(200ms)
-        if is_killed { builder.signal(:kill) }
-        (finished, fresh)
-      },
-    )
+    started = at_each_operation(counting, builder => {
+      // A plain call only ends now if a file is finished.
+      plain = start_command(counting)
+      wait(200ms)
+      finished = plain.stdout()
+      fresh = start_command("--fresh {counting}")
+      wait(200ms)
+      if is_killed { builder.signal(:kill) }
+      (finished, fresh)
+    })
 
     (finished, fresh) = started else return
-    expect operation < max_operations  // So no operation was left out.
     expect fresh.wait_for_exit(1m) == 0 and fresh.stdout() != finished
   })
 }
@@ -89,17 +81,7 @@ test "whenever a fresh build is killed, I still have a file, and later fresh cal
   with_tool(() => {
     call = "{counting} nap:100"
     earlier = run_command(call)
-    operation = each(1..=max_operations)
-    builder = start_command("--fresh {call}")
-    (_, killed) = sim.pause_at_file_operation(
-      operation,
-      1m,
-      () => builder.wait_for_exit(1m),
-      _ => builder.signal(:kill),
-    )
-
-    if killed is none { return }
-    expect operation < max_operations
+    if not kill_at_each_operation("--fresh {call}") { return }
 
     runs = marks()
     kept = run_command(call)
@@ -155,9 +137,7 @@ type Way = alone | as_builder | as_waiter | after_kill
 type Fate = kept | removed | emptied
 
 test "however a fresh call gets its file, no earlier one comes back while that's in the store" {
-  with_tool(() => {
-    write_file("client.inputs", "in")
-    write_file("client.steps", "copy:in")
+  with_client(() => {
     call = "bundle -- steps need:client sleep:3"
     versions: List<Text> = ["1", "2"]
     earlier = versions.map(version => {
@@ -182,7 +162,7 @@ test "however a fresh call gets its file, no earlier one comes back while that's
     asker = if way is :alone | :as_builder { first } else { others[others.size - 1] }
     expect asker.wait_for_exit(1m) == 0
 
-    record = "{asker.stdout().cut_last('/').0}.inputs"
+    record = record_for(asker.stdout())
     match each(Fate.all) {
       :kept => {}
       :removed => remove_file(record)
@@ -199,25 +179,13 @@ test "however a fresh call gets its file, no earlier one comes back while that's
 
 test "a fresh build that's killed replaces the files for other versions just if its own arrived" {
   set_time_limit(120s)
-  with_tool(() => {
-    write_file("client.inputs", "in")
-    write_file("client.steps", "copy:in")
+  with_client(() => {
     call = "bundle -- steps mark:x need:client"
     earlier = run_command(call)
     write_file("in", "new")
     expect received(run_command("client in -- steps copy:in")) == "new"
 
-    operation = each(1..=max_operations)
-    builder = start_command("--fresh {call}")
-    (_, killed) = sim.pause_at_file_operation(
-      operation,
-      1m,
-      () => builder.wait_for_exit(1m),
-      _ => builder.signal(:kill),
-    )
-
-    if killed is none { return }
-    expect operation < max_operations
+    if not kill_at_each_operation("--fresh {call}") { return }
 
     // If this has to build, the fresh file never arrived, and this one mustn't be taken for it.
     runs = marks()

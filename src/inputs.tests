@@ -1,11 +1,10 @@
 import file_details
 import io
-import sim
 import system
 import server/scenarios {
   CommandResult, main_host, remove_file, run_command, start_command, wait, write_file,
 }
-import ./scene { marks, received, with_tool }
+import ./scene { at_each_operation, marks, received, with_tool }
 
 with scenarios
 
@@ -81,16 +80,10 @@ test "each of several inputs counts, before a build and during it" {
 }
 
 test "whenever an input is edited, each output is kept under the contents that it came from" {
+  set_time_limit(120s)
   with_tool(() => {
     call = "a in -- steps copy:in"
-    operation = each(1..=260)
-    (_, edited) = sim.pause_at_file_operation(
-      operation,
-      1m,
-      () => run_command(call),
-      _ => write_file("in", "new"),
-    )
-    if operation == 260 { expect edited is none }  // So no operation was left out.
+    _ = at_each_operation(call, _ => write_file("in", "new"))
 
     for contents in ["old", "new"] {
       write_file("in", contents)

@@ -1,8 +1,7 @@
 // Builds that ask for other outputs.
-import sim
 import tasks
 import server/scenarios { CommandResult, current_failure, read_file, run_command, write_file }
-import ./scene { marks, received, with_tool }
+import ./scene { marks, received, together, together_with, with_tool }
 
 with scenarios
 
@@ -18,20 +17,20 @@ fn with_rules(rules: [Str], scene: fn()) {
   })
 }
 
-fn ask(name: Str) -> CommandResult {
-  run_command("{name} -- steps {read_file("{name}.steps") else panic("it has a rule")}")
+// The command line that builds `name` by its rule.
+fn call_for(name: Str) -> Text {
+  "{name} -- steps {read_file("{name}.steps") else panic("it has a rule")}"
 }
 
-fn ask_together(names: [Str]) -> List<CommandResult> {
-  sim.set_max_delay(100ms)
-  simulate(only: [], () => tasks.map_index(names.size, i => ask(names[i])))
-}
+fn calls_for(names: [Str]) -> List<Text> { names.map(name => call_for(name)) }
+
+fn ask(name: Str) -> CommandResult { run_command(call_for(name)) }
 
 test "builds that need the same output share it, and none is refused" {
   with_rules(
     ["a: need:b need:c", "b: write:b need:d", "c: write:c need:d", "d: mark:x write:d"],
     () => {
-      expect ask_together(["a", "c", "d"]).map(received) == ["bdcd", "cd", "d"]
+      expect together(calls_for(["a", "c", "d"])).map(received) == ["bdcd", "cd", "d"]
       expect marks() == "x"
     },
   )
@@ -61,7 +60,7 @@ test "a build that asks for its own name is refused, whatever the command" {
 
 test "of two scripts that would wait for each other, one is refused, and both see why" {
   with_rules(["a: sleep:2 need:b", "b: sleep:2 need:a"], () => {
-    results = ask_together(["a", "b"])
+    results = together(calls_for(["a", "b"]))
     expect results.all(result => result.exit_code == 1)
     [told_a, told_b] = results.map(result => "{result.stderr.cut('\n').0}") else panic("two asked")
     expect told_a == told_b
@@ -82,7 +81,7 @@ test "a wait still counts while its caller is waiting for its turn at the name" 
 
 test "however the callers of a circle arrive, each of them is told of it" {
   with_rules(["a: need:b", "b: need:c", "c: need:a"], () => {
-    for result in ask_together(["a", "b", "c"]) {
+    for result in together(calls_for(["a", "b", "c"])) {
       expect result.exit_code == 1 and result.stderr.starts_with("build-once: circular wait: ")
     }
   })
@@ -90,7 +89,7 @@ test "however the callers of a circle arrive, each of them is told of it" {
 
 // Kills each process in turn at each of its steps. A run fails if any other then waits forever.
 fn ask_during_kills(names: [Str]) -> List<CommandResult> {
-  simulate(only: [:process_crash], () => tasks.map_index(names.size, i => ask(names[i])))
+  together_with([:process_crash], calls_for(names))
 }
 
 test "whichever process of a circle is killed, the others don't wait forever" {

@@ -1,10 +1,14 @@
-// A simulated machine for the real main, and `steps`, a program that stands in for build scripts.
+// What the simulated tests share: a machine for the real main, ways to run several calls on it, and
+// `steps`, a program that stands in for build scripts.
 import exec
 import file_details
 import io
+import sim
 import system
 import tasks
-import server/scenarios { CommandResult, read_file }
+import server/scenarios {
+  CommandResult, HostProcess, read_file, run_command, start_command, write_file,
+}
 import ./main
 
 pub fn with_tool(scene: fn()) {
@@ -17,6 +21,50 @@ pub fn with_tool(scene: fn()) {
   )
 }
 
+// Here the step `need:client` gives the contents of the file `in`.
+pub fn with_client(scene: fn()) {
+  with_tool(() => {
+    write_file("client.inputs", "in")
+    write_file("client.steps", "copy:in")
+    scene()
+  })
+}
+
+// Makes the calls at the same time, in many orders. A caller is never held up for as long as a
+// step of `sleep:3` takes.
+//
+// Waiters poll all through such a step, and so long a run only gets about ten orders. A test that
+// takes a seed gets about 200.
+pub fn together(calls: [Text]) -> List<CommandResult> {
+  sim.set_max_delay(100ms)
+  together_with([], calls)
+}
+
+// Makes the calls at the same time, with each fault of these kinds at each point in turn.
+pub fn together_with(faults: [sim.FaultKind], calls: [Text]) -> List<CommandResult> {
+  simulate(only: faults, () => tasks.map_index(calls.size, i => run_command(calls[i])))
+}
+
+// The longest call that's swept, counting the calls in its build, has fewer than this.
+const max_operations = 520
+
+// Runs the test once for each file operation of `call`. It pauses the call just before that, and
+// runs `meddle`, which is given the call's process. Returns none if the call had ended by then.
+pub fn at_each_operation<T>(call: Str, meddle: concurrent fn(HostProcess) -> T) -> T? {
+  operation = each(1..=max_operations)
+  caller = start_command(call)
+  (exit_code, meddled) =
+    sim.pause_at_file_operation(operation, 1m, () => caller.wait_for_exit(1m), _ => meddle(caller))
+  expect exit_code is not none
+  if operation == max_operations { expect meddled is none }  // So no operation was left out.
+  meddled
+}
+
+// Kills `call` at each of its file operations. Returns false if it had ended by then.
+pub fn kill_at_each_operation(call: Str) -> Bool {
+  at_each_operation(call, caller => caller.signal(:kill)) is not none
+}
+
 // The contents of the file whose path a successful call printed.
 pub fn received(call: CommandResult) -> Text? {
   if call.exit_code != 0 { return none }
@@ -26,6 +74,9 @@ pub fn received(call: CommandResult) -> Text? {
 pub fn path_of(call: CommandResult) -> Text {
   call.stdout.strip_suffix("\n") else panic("the call printed no path")
 }
+
+// The record of a finished file's inputs, given the line that a call printed for it.
+pub fn record_for(printed: Str) -> Text { "{printed.cut_last('/').0}.inputs" }
 
 // The marks that `mark:` steps have left, in order.
 pub fn marks() -> Text { read_file("marks") else "" }

@@ -6,19 +6,9 @@ import server/scenarios {
   CommandResult, current_failure, process_with_pid, run_command, start_command, wait, write_file,
 }
 import ./main
-import ./scene { marks, received, with_tool }
+import ./scene { marks, received, together, together_with, with_tool }
 
 with scenarios
-
-// Makes the calls at the same time, in many orders. A caller is never held up for as long as a
-// step of `sleep:3` takes.
-//
-// Waiters poll all through such a step, and so long a run only gets about ten orders. A test that
-// takes a seed gets about 200.
-fn together(calls: [Str]) -> List<CommandResult> {
-  sim.set_max_delay(100ms)
-  simulate(only: [], () => tasks.map_index(calls.size, i => run_command(calls[i])))
-}
 
 test "callers that come together share one build" {
   with_tool(() => {
@@ -137,7 +127,7 @@ test "a replacement that fails before the other waiters wake isn't replaced in t
 test "whichever operation fails, nobody waits forever or gets a part of the output" {
   with_tool(() => {
     call = "a in -- steps copy:in nap:20 write:er"
-    results = simulate(only: [:error], () => tasks.map_index(2, _ => run_command(call)))
+    results = together_with([:error], [call, call])
     for result in results {
       expect received(result) == "older"
         or (Sim.has_faults() and result.exit_code is 1 | 2 and result.stdout == "")
@@ -170,7 +160,7 @@ test "whichever process is killed, and whenever, the callers that are left get a
     },
     () => {
       call = "a -- steps mark:x write:first nap:20 write:second"
-      results = simulate(only: [:process_crash], () => tasks.map_index(3, _ => run_command(call)))
+      results = together_with([:process_crash], [call, call, call])
 
       // `current_failure` names only the first victim. If there are three, which takes `--for`, a
       // builder may be the last, after it has reported its command's death.

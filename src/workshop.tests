@@ -1,8 +1,6 @@
 // Builds that hand their scratch files down.
-import sim
-import tasks
-import server/scenarios { run_command, write_file }
-import ./scene { marks, received, with_tool }
+import server/scenarios { write_file }
+import ./scene { marks, received, together, with_tool }
 
 with scenarios
 
@@ -24,16 +22,15 @@ test "however builds overlap, each gets what it would get alone, and builds that
     write_file("obj.steps", "copy:$CONF")
     for i in 0..apps.size { write_file("conf{i}", "{i}") }
 
-    sim.set_max_delay(100ms)
-    results = simulate(only: [], () => tasks.map_index(apps.size, i => {
+    calls = List.filled_by(apps.size, i => {
       app = apps[i]
       hand = if app.is_link { "hand-link" } else { "hand-copy" }
       second = if app.is_deep { "middle" } else { "lib" }
       steps = "{hand}:conf{i} nap:{app.before} need:lib need:{second} nap:{app.after}"
-      run_command("app{i} -- steps {steps}")
-    }))
+      "app{i} -- steps {steps}"
+    })
 
-    for i, result in results { expect received(result) == "{i}{i}" }
+    for i, result in together(calls) { expect received(result) == "{i}{i}" }
     expect marks().size == apps.size
   })
 }
