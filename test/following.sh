@@ -79,7 +79,7 @@ for i in $(seq 20); do start $i bundle -- sh -c "sh bundle.sh; [ ! -e slow ] || 
 wait_for callers_in_rounds 20
 touch go
 wait
-expect_same "$(cat "$one") $(cat "$(sort -u ./*.out)") $(sort -u ./*.code) $(wc -l < runs)" '1 2 0 2'
+expect_same "$(cat "$one") $(shared_output) $(sort -u ./*.code) $(wc -l < runs)" '1 2 0 2'
 
 # A build that carries on after a failure follows its inputs, even from below the build that failed.
 for inner in 'client schema -- sh client.sh' 'site -- sh site.sh'; do
@@ -127,8 +127,8 @@ done
 new_project fleeting
 echo "cd \${BUILD_ONCE_OUT%/*}; cp $PWD/schema $PWD/*.sh .; sh bundle.sh; cd $PWD; echo ran >> runs; $gate" > outer.sh
 for i in 1 2 3; do start $i outer -- sh outer.sh; done
-wait_for test -s runs
+wait_for_runs 1
 wait_for callers_in_rounds 3
 touch go
 wait
-expect_same "$(cat "$(sort -u ./*.out)") $(sort -u ./*.code) $(cat runs)" '1 0 ran'
+expect_same "$(shared_output) $(sort -u ./*.code) $(cat runs)" '1 0 ran'

@@ -3,20 +3,27 @@
 set -eu
 . "$(dirname "$0")/helpers.sh"
 
+# write_bundle [--fresh]: writes bundle.sh, which asks for client with that option.
+write_bundle() {
+  cat > bundle.sh <<END
+echo bundle >> runs; c=\$(build-once $* client schema -- sh client.sh) && cp "\$c" "\$BUILD_ONCE_OUT"
+END
+}
+
 # new_flavored NAME: a new project, whose client also depends on the file flavor, which no call lists.
 new_flavored() {
   new_project "$1"
   echo s > schema
   echo 1 > flavor
   echo 'echo client >> runs; [ ! -e broken ] || exit 7; echo $(cat schema)$(cat flavor) > "$BUILD_ONCE_OUT"' > client.sh
-  sed -i 's/echo ran/echo bundle/' bundle.sh
+  write_bundle
 }
 
 # client [--fresh], bundle [--fresh]: the contents of that output.
 client() { cat "$(build-once "$@" client schema -- sh client.sh)"; }
 bundle() { cat "$(build-once "$@" bundle -- sh bundle.sh)"; }
 
-expect_runs() { expect_same "$(echo $(cat runs))" "$1"; }
+expect_runs() { expect_same "$(words_in runs)" "$1"; }
 
 # Later calls get the new file, and the earlier one stays as it was.
 new_flavored again
@@ -91,11 +98,17 @@ new_case repeated
 echo s > schema
 echo 1 > conf
 echo 'cp "$1" "$BUILD_ONCE_OUT"' > copy.sh
-echo 'echo ran >> runs; cp schema pp
-  build-once c pp -- sh copy.sh pp > /dev/null && echo old > "$BUILD_ONCE_OUT"' > gen.sh
+
+# write_gen WORD INPUTS: writes gen.sh, whose output is the word, and whose inner call lists the inputs.
+write_gen() {
+  echo "echo ran >> runs; cp schema pp
+    build-once c $2 -- sh copy.sh pp > /dev/null && echo $1 > \$BUILD_ONCE_OUT" > gen.sh
+}
+
+write_gen old pp
 a() { cat "$(build-once "$@" a schema -- sh gen.sh)"; }
 expect_same "$(a; rm pp; a)" "$(printf 'old\nold')"
-sed -i 's/c pp --/c pp conf --/; s/old/new/' gen.sh
+write_gen new 'pp conf'
 expect_same "$(a --fresh)" new
 echo 2 > conf
 expect_same "$(a)" new
@@ -108,14 +121,15 @@ echo 'cp "$1" "$BUILD_ONCE_OUT"' > copy.sh
 echo 'echo ran >> runs; c=$(build-once c schema -- sh copy.sh schema) || exit 1
   cat flavor listed "$c" | tr -d "\n" > "$BUILD_ONCE_OUT"' > gen.sh
 
-# ask FLAVOR LISTED SCHEMA [--fresh]
-ask() {
+# path_with FLAVOR LISTED SCHEMA [--fresh]: writes those three files, and prints the path of a.
+path_with() {
   echo $1 > flavor; echo $2 > listed; echo $3 > schema
   shift 3
   build-once "$@" a listed -- sh gen.sh
 }
 
-paths=$(ask old x 1; ask old y 1; ask new x 2 --fresh; ask new x 1; ask new x 2; ask new y 1)
+paths=$(path_with old x 1; path_with old y 1; path_with new x 2 --fresh
+  path_with new x 1; path_with new x 2; path_with new y 1)
 expect_same "$(echo $(for path in $paths; do cat "$path"; echo; done))" 'oldx1 oldy1 newx2 newx1 newx2 oldy1'
 expect_runs 'ran ran ran ran'
 expect_inputs "$(echo "$paths" | head -n 1)" 'changed listed same schema'
@@ -123,7 +137,7 @@ expect_inputs "$(echo "$paths" | head -n 1)" 'changed listed same schema'
 # A fresh call from a build is followed like any other, and can't close a circle.
 new_flavored nested
 expect_same "$(client)" s1
-sed -i 's/build-once/build-once --fresh/' bundle.sh
+write_bundle --fresh
 echo 2 > flavor
 expect_same "$(bundle) $(bundle)" 's2 s2'
 echo t > schema
@@ -141,11 +155,11 @@ earlier=$(build-once "$@")
 rm go
 build-once --fresh "$@" &
 builder=$!
-wait_for awk 'END { exit NR < 2 }' runs
+wait_for_runs 2
 for i in $(seq 10); do start $i --fresh "$@"; done
 wait_for callers_in_rounds 11
 kill -KILL $builder
-wait_for awk 'END { exit NR < 3 }' runs
+wait_for_runs 3
 expect_same "$(build-once "$@") $(cat "$earlier")" "$earlier 1"
 touch go
 wait

@@ -22,6 +22,9 @@ expect_text() { grep -qF -- "$2" "$1" || fail "expected '$2' in $1, but got: $(c
 # expect_same ACTUAL EXPECTED
 expect_same() { [ "$1" = "$2" ] || fail "expected '$2', but got '$1'"; }
 
+# words_in FILE...: prints all that's in the files on one line, with one space between words.
+words_in() { echo $(cat "$@"); }
+
 # expect_inputs PATH LINES: what --inputs prints, on one line and without this folder's path.
 expect_inputs() {
   expect_exit 0 build-once --inputs "$1"
@@ -36,6 +39,12 @@ wait_for() {
   done
   fail "still not true: $*"
 }
+
+# A test's command adds a line to the file runs each time that it's run.
+has_run() { [ -e runs ] && [ "$(wc -l < runs)" -ge "$1" ]; }
+
+# wait_for_runs N: waits until commands have been run at least N times.
+wait_for_runs() { wait_for has_run "$1"; }
 
 # new_case NAME: moves to an empty folder.
 new_case() { mkdir "$top/$1"; cd "$top/$1"; }
@@ -52,8 +61,10 @@ new_project() {
 # made NAME: the contents of the output that NAME.sh builds.
 made() { cat "$(build-once "$1" -- sh "$1.sh")"; }
 
-# A line for a build's script. It waits for the file go, so that the test decides when it goes on.
-gate='for _ in $(seq 1200); do [ -e go ] && break; sleep 0.05; done'
+# gate_for FILE: prints a line for a build's script. That waits up to a minute for the file, so that the
+# test decides when the build goes on. Most builds wait for the file go.
+gate_for() { echo "for _ in \$(seq 1200); do [ -e $1 ] && break; sleep 0.05; done"; }
+gate=$(gate_for go)
 
 # start ID ARGUMENT...: calls the tool in the background. Its results go in ID.out, ID.err and ID.code.
 start() {
@@ -66,11 +77,16 @@ start() {
   ) &
 }
 
+# shared_output: the contents of the file that all the started calls got. If their paths differ, there's
+# no file of that name, and this prints nothing.
+shared_output() { cat "$(sort -u ./*.out)"; }
+
 # callers_in_rounds N: whether N calls from this folder have joined a round, and so have its file open.
 callers_in_rounds() {
   [ "$(ls -l /proc/[0-9]*/fd 2> /dev/null | grep -cF "$(pwd -P)/.build-once/rounds/")" = "$1" ]
 }
 
+# The kinds of thing that `plant` makes.
 kinds='file unreadable locked pipe folder link_out link_to_nothing link_to_itself'
 
 # plant KIND PATH: makes a file that isn't the tool's. A locked one is a link to the file held.

@@ -23,7 +23,7 @@ start try try -- sh -c "$three_calls"
 wait_for callers_in_rounds 4
 touch go
 wait
-expect_same "$(echo $(cat ?.code ?.out runs))" '1 1 1 ran'
+expect_same "$(words_in ?.code ?.out runs)" '1 1 1 ran'
 for i in 1 2 3; do
   expect_same "$(cat $i.err)" 'oops
 build-once: o failed: the command exited with 7'
@@ -36,10 +36,10 @@ start try try -- sh -c "build-once o -- sh gen.sh > killed & echo \$! > pid
   until [ -s runs ]; do sleep 0.05; done; $three_calls"
 wait_for callers_in_rounds 5
 kill -KILL "$(cat pid)"
-wait_for awk 'END { exit NR < 2 }' runs
+wait_for_runs 2
 touch go
 wait
-expect_same "$(echo $(cat killed ?.code runs "$(sort -u ?.out)"))" '0 0 0 ran ran firstsecond'
+expect_same "$(words_in killed ?.code runs "$(sort -u ?.out)")" '0 0 0 ran ran firstsecond'
 
 # A failure isn't remembered, and the next build doesn't get its half of a draft.
 new_case mended
@@ -47,4 +47,4 @@ echo 'echo ran >> runs; [ -e mended ] || { echo half > "$BUILD_ONCE_OUT"; exit 7
   echo whole >> "$BUILD_ONCE_OUT"' > gen.sh
 expect_exit 1 build-once try -- sh -c 'build-once o -- sh gen.sh; echo $? > codes
   touch mended; build-once o -- sh gen.sh > path; echo $? >> codes; exit 1'
-expect_same "$(echo $(cat codes "$(cat path)" runs))" '1 0 whole ran ran'
+expect_same "$(words_in codes "$(cat path)" runs)" '1 0 whole ran ran'

@@ -13,7 +13,7 @@ echo notes > work/report/notes.txt
 echo plan > work/report/old/plan.txt
 expect_exit 1 build-once report -- false
 expect_exit 0 build-once report -- sh -c "$write"
-expect_same "$(echo $(cat "$(cat out)" work/report/notes.txt work/report/old/plan.txt))" 'r notes plan'
+expect_same "$(words_in "$(cat out)" work/report/notes.txt work/report/old/plan.txt)" 'r notes plan'
 
 new_case file
 mkdir work

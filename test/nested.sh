@@ -61,7 +61,7 @@ settings=$(build-once settings -- sh -c 'export -p > "$BUILD_ONCE_OUT"')
 (. "$settings"; expect_exit 0 build-once settings -- sh -c 'echo new > "$BUILD_ONCE_OUT"')
 
 # They do count while it's going on, as for a call that a server makes on its behalf.
-new_case relayed
+new_case from_a_server
 start a a -- sh -c "touch started; $gate"
 wait_for test -e started
 expect_exit 3 timeout 10 env BUILD_ONCE_PARENT=a build-once a -- true
@@ -96,12 +96,12 @@ for round in $(seq 10); do
   inner="echo ran >> runs; $gate; echo whole > \$BUILD_ONCE_OUT"
   build-once outer -- sh -c 'setsid build-once inner -- sh -c "$0"' "$inner" &
   builder=$!
-  wait_for test -s runs
+  wait_for_runs 1
   for i in 1 2 3; do start $i inner -- sh -c "$inner"; done
   wait_for callers_in_rounds 5
   kill -KILL $builder
-  wait_for awk 'END { exit NR < 2 }' runs
+  wait_for_runs 2
   touch go
   wait
-  expect_same "$(sort -u ./*.code) $(wc -l < runs) $(cat "$(sort -u ./*.out)")" '0 2 whole'
+  expect_same "$(sort -u ./*.code) $(wc -l < runs) $(shared_output)" '0 2 whole'
 done

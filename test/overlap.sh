@@ -25,8 +25,8 @@ start_app() { start "$1" "$1" app.sh -- sh app.sh "$1"; }
 
 # expect_apps CONTENTS: what debug and release got. Each of them has built lib once.
 expect_apps() {
-  expect_same "$(echo $(cat debug.err release.err debug.code release.code runs))" '0 0 ran ran'
-  expect_same "$(echo $(cat "$(cat debug.out)" "$(cat release.out)"))" "$1"
+  expect_same "$(words_in debug.err release.err debug.code release.code runs)" '0 0 ran ran'
+  expect_same "$(words_in "$(cat debug.out)" "$(cat release.out)")" "$1"
 }
 
 # debug's lib is finished when release asks.
@@ -134,4 +134,4 @@ wait_for callers_in_rounds 4
 touch go
 wait
 expect_text release.err 'lib failed: the command exited with 7'
-expect_same "$(echo $(cat debug.code release.code runs))" '1 1 ran'
+expect_same "$(words_in debug.code release.code runs)" '1 1 ran'

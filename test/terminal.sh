@@ -70,15 +70,15 @@ END
 for ending in Ctrl-C HUP TERM KILL; do
   new_case $ending
   (
-    wait_for test -s runs
+    wait_for_runs 1
     start waiter a -- sh ../lingering
     wait_for callers_in_rounds 2
     if [ $ending = Ctrl-C ]; then printf '\003' > keys; else kill -$ending "$(cat pid)"; fi
-    wait_for awk 'END { exit NR < 2 }' runs
+    wait_for_runs 2
     touch go
     wait
   ) &
   in_terminal 'echo $$ > pid; exec build-once a -- sh ../lingering'
   wait
-  expect_same "$ending: $(echo $(cat waiter.code waiter.err runs "$(cat waiter.out)"))" "$ending: 0 ran ran whole"
+  expect_same "$ending: $(words_in waiter.code waiter.err runs "$(cat waiter.out)")" "$ending: 0 ran ran whole"
 done

@@ -8,7 +8,7 @@ for i in $(seq 100); do start $i a -- sh -c "echo ran >> runs; $gate; echo whole
 wait_for callers_in_rounds 100
 touch go
 wait
-expect_same "$(sort -u ./*.code) $(cat runs) $(cat "$(sort -u ./*.out)")" '0 ran whole'
+expect_same "$(sort -u ./*.code) $(cat runs) $(shared_output)" '0 ran whole'
 
 new_case failure
 for i in $(seq 20); do start $i a -- sh -c "echo ran >> runs; echo oops >&2; $gate; exit 7"; done
@@ -38,17 +38,17 @@ for victim in TERM:process KILL:process KILL:group; do
   new_case $victim
   setsid build-once a -- sh -c "$script" &
   builder=$!
-  wait_for test -s runs
+  wait_for_runs 1
   for i in $(seq 10); do start $i a -- sh -c "$script"; done
   wait_for callers_in_rounds 11
   case $victim in
     *:process) kill -${victim%:*} $builder ;;
     *:group) kill -${victim%:*} -$builder ;;
   esac
-  wait_for awk 'END { exit NR < 2 }' runs
+  wait_for_runs 2
   touch go
   wait
   expect_same "$(sort -u ./*.code) $(wc -l < runs)" '0 2'
-  expect_same "$(tr -d '\n' < "$(sort -u ./*.out)")" firstsecond
+  expect_same "$(shared_output | tr -d '\n')" firstsecond
   expect_same "$(ls .build-once/work)$(ls .build-once/rounds)" ''
 done
