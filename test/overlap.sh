@@ -4,64 +4,72 @@ set -eu
 . "$(dirname "$0")/helpers.sh"
 
 # new_overlap NAME HANDING: each app.sh runs HANDING to set CONF, and asks twice for lib, whose inner
-# call lists "$CONF". The build of ID then waits for the file ID.go.
+# call lists "$CONF". The build of ID then makes the file ID.has, and waits for the file ID.go. Each build
+# of lib adds to runs the ID of the app that it's for, and waits for the file go if the file slow is there.
 new_overlap() {
   new_case "$1"
   echo s > schema
   echo 'cp "$CONF" "$BUILD_ONCE_OUT"' > obj.sh
   cat > lib.sh <<END
-echo ran >> runs; [ ! -e slow ] || $gate
+echo \${APP-none} >> runs; [ ! -e slow ] || $gate
 o=\$(build-once obj "\$CONF" -- sh obj.sh) && cp "\$o" "\$BUILD_ONCE_OUT"
 END
   cat > app.sh <<END
-export CONF=\$BUILD_ONCE_TMP/conf; $2
+export APP=\$1 CONF=\$BUILD_ONCE_TMP/conf; $2
 build-once lib lib.sh -- sh lib.sh > /dev/null && l=\$(build-once lib lib.sh -- sh lib.sh) || exit 1
-touch \$1.has; $(echo "$gate" | sed 's/-e go/-e $1.go/')
+touch \$1.has; $(gate_for '$1.go')
 cp "\$l" "\$BUILD_ONCE_OUT"
 END
 }
 
 start_app() { start "$1" "$1" app.sh -- sh app.sh "$1"; }
 
-# expect_apps CONTENTS: what debug and release got. Each of them has built lib once.
+# Starts release once debug's lib is finished, and returns when release has a lib too.
+start_in_turn() {
+  start_app debug
+  wait_for test -e debug.has
+  start_app release
+  wait_for test -e release.has
+}
+
+# Starts release while debug's lib is being built, and lets that go on once release is waiting for it.
+start_while_building() {
+  touch slow
+  start_app debug
+  wait_for grep -qsx debug runs
+  start_app release
+  wait_for callers_in_rounds 4  # The two apps, and their calls for lib.
+  touch go
+}
+
+# finish_app ID: lets that build end, and waits until it has.
+finish_app() {
+  touch "$1.go"
+  wait_for test -s "$1.code"
+}
+
+# expect_apps CONTENTS [RUNS]: lets both builds end, and checks what debug and release got. RUNS says whom
+# lib was built for, which is otherwise once for each of them.
 expect_apps() {
-  expect_same "$(words_in debug.err release.err debug.code release.code runs)" '0 0 ran ran'
+  touch debug.go release.go
+  wait
+  expect_same "$(words_in debug.err release.err debug.code release.code runs)" "0 0 ${2-debug release}"
   expect_same "$(words_in "$(cat debug.out)" "$(cat release.out)")" "$1"
 }
 
-# debug's lib is finished when release asks.
 new_overlap finished 'echo $1 > "$CONF"'
-start_app debug
-wait_for test -e debug.has
-start_app release
-wait_for test -e release.has
-touch debug.go release.go
-wait
+start_in_turn
 expect_apps 'debug release'
 
-# release waits for it.
 new_overlap waiting 'echo $1 > "$CONF"'
-touch slow
-start_app debug
-wait_for test -e runs
-start_app release
-wait_for callers_in_rounds 4
-touch go
+start_while_building
 wait_for test -e release.has
-touch debug.go release.go
-wait
 expect_apps 'debug release'
 
 # Both scratch files are links to one file, and debug ends first.
 new_overlap linked 'ln -s "$PWD/schema" "$CONF"'
-start_app debug
-wait_for test -e debug.has
-start_app release
-wait_for test -e release.has
-touch debug.go
-wait_for test -s debug.code
-touch release.go
-wait
+start_in_turn
+finish_app debug
 expect_apps 's s'
 
 # However the way to the input goes through a scratch folder, and even if the build that has it is
@@ -77,22 +85,12 @@ for handing in 'cp $1.conf "$CONF"' 'ln -s "$PWD/$1.conf" "$CONF"' \
   build-once killed app.sh -- sh app.sh killed &
   wait_for test -e killed.has
   kill -KILL $!
-  rm runs
 
-  touch slow
-  start_app debug
-  wait_for test -e runs
-  start_app release
-  wait_for callers_in_rounds 4
-  touch go
+  start_while_building
   wait_for test -e release.has -a -e debug.has
-  touch debug.go
-  wait_for test -s debug.code
+  finish_app debug
   expect_same "$(cat "$(CONF=schema build-once lib lib.sh -- sh lib.sh)")" s
-  sed -i '$d' runs
-  touch release.go
-  wait
-  expect_apps 'debug release'
+  expect_apps 'debug release' 'killed debug release none'
 done
 
 # Two builds inside one don't share either, but do share what follows that one's scratch folder.
@@ -126,12 +124,7 @@ done
 # A failure still reaches a waiter from another build.
 new_overlap failing 'echo $1 > "$CONF"'
 echo 'echo oops; exit 7' >> lib.sh
-touch slow
-start_app debug
-wait_for test -e runs
-start_app release
-wait_for callers_in_rounds 4
-touch go
+start_while_building
 wait
 expect_text release.err 'lib failed: the command exited with 7'
-expect_same "$(words_in debug.code release.code runs)" '1 1 ran'
+expect_same "$(words_in debug.code release.code runs)" '1 1 debug'
