@@ -61,6 +61,8 @@ data ScratchPath { root: Text, name: Text, id: Text }
 
 // Returns each such path that `real_path` is in. There may be several, as stores can be nested.
 fn scratch_paths_above(real_path: Str) -> List<ScratchPath> {
+  if not real_path.contains("/work/") { return [] }  // This spares most inputs the split.
+
   names = real_path.split('/').list()
   var found = List<ScratchPath>()
   for at in 0..names.size {
